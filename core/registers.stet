@@ -1,0 +1,43 @@
+// What the sensor holds at one moment, and how a write changes that.
+
+import ../sensor { Exposure, Focus, Frame, FrameLength, Gain, Lens, Write }
+
+// The frames that the lens needs to cross its whole range.
+pub const longest_travel = 4
+
+// The lens's latest move, which sets off as frame `start` begins.
+pub data Travel { from: Focus, to: Focus, start: Frame }
+
+// Returns where the lens is as a frame begins.
+fn Travel.position(self, frame: Frame) -> Focus {
+  reach = (frame - @start).clamp(0, longest_travel) * sensor.lens_speed
+  Focus(Int(@to).clamp(Int(@from) - reach, Int(@from) + reach))
+}
+
+pub fn Travel.during(self, frame: Frame) -> Lens {
+  position = @position(frame)
+  if position == @to { :settled(position) } else { :moving(position, @position(frame + 1)) }
+}
+
+// Returns the move that follows if a write of `focus` lands in the given frame.
+pub fn Travel.redirected(self, focus: Focus, landed: Frame) -> Travel {
+  Travel { from: @position(landed + 1), to: focus, start: landed + 1 }
+}
+
+pub data Registers { exposure: Exposure, frame_length: FrameLength, gain: Gain, lens: Travel }
+
+pub const at_reset = Registers {
+  exposure: sensor.reset_settings.exposure,
+  frame_length: sensor.shortest_frame,
+  gain: sensor.reset_settings.gain,
+  lens: Travel { from: sensor.reset_settings.focus, to: sensor.reset_settings.focus, start: 0 },
+}
+
+pub fn Registers.after(self, write: Write, landed: Frame) -> Registers {
+  match write {
+    :exposure(exposure) => Registers { ..self, exposure }
+    :frame_length(frame_length) => Registers { ..self, frame_length }
+    :gain(gain) => Registers { ..self, gain }
+    :focus(focus) => Registers { ..self, lens: @lens.redirected(focus, landed) }
+  }
+}
