@@ -1,0 +1,36 @@
+// Turns the settings that the registers should hold into the writes of one gap.
+
+import ../sensor { Bus, Exposure, Frame, FrameLength, Settings, Write }
+import ./history { History }
+import ./registers { Registers }
+
+// Returns the shortest frame that has room for an exposure.
+pub fn frame_length_for(exposure: Exposure) -> FrameLength {
+  max(exposure + sensor.exposure_margin, sensor.shortest_frame)
+}
+
+// Returns the most urgent write that's still needed, if any is.
+//
+// Any write may be the last to land in its gap, so each has to leave the exposure inside the frame.
+// That's why a frame is stretched before its exposure is written, and shortened afterward.
+fn next_write(now: Registers, target: Settings) -> Write? {
+  frame_length = frame_length_for(target.exposure)
+  if now.gain != target.gain { return :gain(target.gain) }
+  if now.lens.to != target.focus { return :focus(target.focus) }
+  if now.frame_length < frame_length { return :frame_length(frame_length) }
+  if now.exposure != target.exposure { return :exposure(target.exposure) }
+  if now.frame_length > frame_length { return :frame_length(frame_length) }
+  none
+}
+
+// Brings the registers as near to `target` as the gap that ends `frame` allows, and records what
+// lands. A refused write is sent again while there's room. A late one means that the gap is over.
+pub fn send(edit history: History, target: Settings, frame: Frame) uses Bus {
+  for _ in 0..sensor.writes_per_gap {
+    write = next_write(history.latest(), target) else return
+    :landed(landed) = Bus.write(write) else continue
+    if landed < frame { panic("the bus says that a write landed before it was sent") }
+    history.record(write, landed)
+    if landed > frame { return }
+  }
+}

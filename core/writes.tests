@@ -1,0 +1,53 @@
+import ../simulator { Delivery, Sensor }
+
+type Rig { chip: Sensor = Sensor.new(), history: History = History.new() }
+
+// Serves the next gap, and returns the writes that were sent in it.
+fn Rig.gap(edit self, target: Settings, deliveries: [Delivery] = []) -> List<Write> {
+  frame = @chip.run_to_gap()
+  @chip.deliver_next(deliveries)
+  with Bus = edit @chip {
+    earlier = Bus.write.calls.size
+    send(edit @history, target, frame)
+    Bus.write.calls[earlier..].map(call => call.args.write)
+  }
+}
+
+const short = sensor.reset_settings
+const long = Settings { ..short, exposure: 9000 }
+
+test frame_length_for {
+  1      => 3333
+  3325   => 3333
+  3326   => 3334
+  65_527 => 65_535
+}
+
+test "a frame is stretched before a long exposure, and shortened after it" {
+  var rig = Rig {}
+  expect rig.gap(long) == [:frame_length(9008), :exposure(9000)]
+  expect rig.gap(long) == []
+  expect rig.gap(short) == [:exposure(1000), :frame_length(3333)]
+}
+
+test "nothing follows a late write until the next gap" {
+  var rig = Rig {}
+  expect rig.gap(long, [:late(1)]) == [:frame_length(9008)]
+  expect rig.gap(long) == [:exposure(9000)]
+}
+
+test "a refused write is sent again, but only while the gap lasts" {
+  var rig = Rig {}
+  expect rig.gap(long, [:refused, :refused, :refused]) == List.filled(3, Write.frame_length(9008))
+  expect rig.gap(long, [:refused]) == [:frame_length(9008), :frame_length(9008), :exposure(9000)]
+}
+
+// The simulator panics if an exposure doesn't fit.
+test "no gap is overrun, and every exposure fits its frame" (
+  gaps: List<(Settings, List<Delivery>)>,
+) {
+  var rig = Rig {}
+  for (target, deliveries) in gaps { _ = rig.gap(target, deliveries) }
+  for _ in 0..3 { _ = rig.chip.run_to_gap() }
+  expect rig.chip.overruns == 0
+}
