@@ -1,0 +1,125 @@
+// Follows each request from its submission to its report.
+//
+// A request waits, is booked for a frame, and then finishes or goes back to waiting. Requests are
+// booked in order, for later and later frames.
+
+import ../sensor { Frame, Label, Settings }
+
+// Requests are numbered from 0, in the order that they were submitted.
+pub type RequestId = Size
+
+// Why a frame was no good for the request that it was booked for.
+pub type Fault =
+  | missed_write  // A write was late or refused, or its gap wasn't served.
+  | damaged       // The image arrived, but not intact.
+  | lost          // The image didn't arrive in time.
+
+// A failure has the fault of the last attempt.
+pub type Outcome = captured(Label) | failed(Fault)
+
+pub data Report { request: RequestId, outcome: Outcome }
+pub data Booking { frame: Frame, settings: Settings }
+
+type State = waiting | booked(Frame) | finished(Outcome)
+data Request { settings: Settings, retries_left: Size, state: State }
+
+// The requests that haven't been reported. Those before `first_open` have finished, and the
+// bookings are between there and `first_waiting`. A request can fail before an earlier one has
+// finished, so there may be finished ones anywhere.
+pub type Queue {
+  requests: Deque<Request>,
+  reported: Size,
+  pub readonly first_open: Size,
+  pub readonly first_waiting: Size,
+} where first_open <= first_waiting <= requests.size
+
+pub fn Queue.new() -> Queue {
+  Queue { requests: Deque(), reported: 0, first_open: 0, first_waiting: 0 }
+}
+
+pub fn Queue.size(self) -> Size { @requests.size }
+
+pub fn Queue.submit(edit self, settings: Settings, retries: Size) -> RequestId {
+  @requests.push_back(Request { settings, retries_left: retries, state: :waiting })
+  @reported + @requests.size - 1
+}
+
+// Removes the oldest request and reports on it, if it has finished.
+pub fn Queue.next_report(edit self) -> Report? {
+  if @first_open == 0 { return none }
+  :finished(outcome) = @requests[0].state else panic("requests before first_open have finished")
+  @first_open -= 1
+  @first_waiting -= 1
+  @requests.pop_front()
+  @reported += 1
+  Report { request: @reported - 1, outcome }
+}
+
+// Returns the settings of the request that's to be booked next.
+pub fn Queue.next_waiting(self) -> Settings? { @requests.get(@first_waiting)?.settings }
+
+// Books the request that `next_waiting` gave.
+pub fn Queue.book(edit self, frame: Frame) {
+  require @first_waiting < @requests.size
+
+  @requests[@first_waiting].state = :booked(frame)
+  @first_waiting += 1
+  while @requests.get(@first_waiting)?.state is some(:finished(_)) { @first_waiting += 1 }
+}
+
+// Returns the booking of the request at a position, if it has one.
+pub fn Queue.booking(self, at: Size) -> Booking? {
+  request = try @requests.get(at)
+  :booked(frame) = request.state else return none
+  Booking { frame, settings: request.settings }
+}
+
+// Returns the latest booking for a frame that isn't after `limit`.
+pub fn Queue.last_booking(self, limit: Int = Int.max_value()) -> Booking? {
+  for at in reverse @first_open..@first_waiting {
+    if @booking(at) is some(booking) and booking.frame <= limit { return booking }
+  }
+
+  none
+}
+
+// Gives an intact image to the oldest open request, which has to be booked for it.
+pub fn Queue.deliver(edit self, label: Label) {
+  require @first_open < @first_waiting
+
+  if fulfills(label, @requests[@first_open].settings) {
+    @finish(@first_open, :captured(label))
+  } else {
+    @spoil(@first_open, :missed_write)
+  }
+}
+
+// The frame's length isn't compared, since it doesn't change the picture.
+fn fulfills(label: Label, settings: Settings) -> Bool {
+  label.exposure == settings.exposure
+    and label.gain == settings.gain
+    and label.lens == :settled(settings.focus)
+}
+
+// Retries or fails a booked request. So that pictures stay in order, a retry cancels the later
+// bookings too, which doesn't use up their retries.
+pub fn Queue.spoil(edit self, at: Size, fault: Fault) {
+  require @first_open <= at < @first_waiting
+
+  if @requests[at].retries_left == 0 { return @finish(at, :failed(fault)) }
+  @requests[at].retries_left -= 1
+  for later in at..@first_waiting {
+    if @requests[later].state is :booked(_) { @requests[later].state = :waiting }
+  }
+
+  @first_waiting = at
+}
+
+fn Queue.finish(edit self, at: Size, outcome: Outcome) {
+  require at < @first_waiting
+
+  @requests[at].state = :finished(outcome)
+  while @first_open < @first_waiting and @requests[@first_open].state is :finished(_) {
+    @first_open += 1
+  }
+}
