@@ -1,0 +1,57 @@
+// Bursts in which nothing goes wrong.
+
+import ../sensor { Settings }
+import ./rig { Rig, shot }
+
+fn run(burst: [Settings]) -> Rig {
+  var rig = Rig {}
+  rig.submit(burst, retries: 0)
+  rig.finish()
+  rig
+}
+
+test "a burst takes a picture in every frame, each with its own exposure and gain" {
+  rig = run([shot(100, 32), shot(3000, 16), shot(1, 256), shot(700, 64)])
+  expect rig.picture_frames() == [2, 3, 4, 5]
+}
+
+test "a request that only needs new gain gets the very next frame" {
+  expect run([shot(1000, 32), shot(50, 64)]).picture_frames() == [1, 2]
+}
+
+test "only the frames with long exposures are stretched" {
+  var rig = run([shot(65_527, 16), shot(100, 32), shot(5000, 16), shot(9000, 16)])
+  rig.step()
+  expect rig.picture_frames() == [2, 3, 4, 5]
+  expect rig.truth.map(image => image.frame_length) == [3333, 3333, 65_535, 3333, 5008, 9008, 3333]
+}
+
+test "a picture waits for the lens, and for no longer" {
+  rig = run([shot(100, 32, 256), shot(200, 64, 256), shot(300, 16, 513), shot(9000, 32, 512)])
+  expect rig.picture_frames() == [2, 3, 6, 8]
+}
+
+test "the frames between long exposures run at the full rate while the lens travels" {
+  rig = run([shot(9000, 16, 0), shot(9000, 16, 1023)])
+  expect rig.truth[2..].map(image => image.frame_length) == [9008, 3333, 3333, 3333, 3333, 9008]
+}
+
+// Each request may keep the focus of the one before, since a generated focus seldom repeats.
+test "every burst runs as fast as the sensor allows" (shots: List<(Settings, Bool)>) {
+  var burst = List<Settings>(), frames = List<Size>(), frame = 0, focus = 0
+  for (settings, keeps_focus) in shots {
+    next = if keeps_focus { Settings { ..settings, focus: sensor.Focus(focus) } } else { settings }
+    frame += 1 + (Int(next.focus) - focus).abs().ceil_div(256)
+    if next.exposure != 1000 { frame = max(frame, 2) }  // Frame 1 is too soon for a new exposure.
+    focus = next.focus
+    burst.push(next)
+    frames.push(frame)
+  }
+
+  rig = run(burst)
+  expect rig.picture_frames() == frames
+  for image in rig.truth {
+    needed = if frames.has(image.frame) { Int(image.exposure) + 8 } else { 0 }
+    expect image.frame_length == max(needed, 3333)
+  }
+}

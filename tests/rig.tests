@@ -1,0 +1,71 @@
+// A driver that's wired to a simulated sensor. It checks the rules in NOTES.md as it runs, against
+// what the sensor really did, so every test that uses it checks them too.
+
+import framesync { Driver, Outcome }
+import ../sensor { Bus, Exposure, Focus, Frame, Gain, Label, Settings }
+import ../simulator { Sensor }
+
+pub data Rig {
+  chip: Sensor = Sensor.new(),
+  driver: Driver = Driver.new(),
+  requests: List<Settings> = [],
+  outcomes: List<Outcome> = [],
+
+  // What really exposed each frame that has ended.
+  truth: List<Label> = [],
+}
+
+pub fn shot(exposure: Exposure, gain: Gain, focus: Focus = 0) -> Settings {
+  Settings { exposure, gain, focus }
+}
+
+pub fn Rig.submit(edit self, burst: [Settings], retries: Size = 2) {
+  for settings in burst {
+    expect @driver.submit(settings, retries) == @requests.size
+    @requests.push(settings)
+  }
+}
+
+// Runs to the next gap, serves it, and hands over the images that have arrived.
+pub fn Rig.step(edit self) {
+  frame = @chip.run_to_gap()
+  with Bus = edit @chip { @driver.on_gap(frame) }
+  expect @chip.overruns == 0
+  while @chip.next_image() is some(image) {
+    @truth.push(image)
+    expect @driver.on_image(image.frame) == image
+  }
+
+  @collect_reports()
+}
+
+fn Rig.collect_reports(edit self) {
+  while @driver.next_report() is some(report) {
+    expect report.request == @outcomes.size
+    if report.outcome is :captured(label) {
+      wanted = @requests[report.request]
+      expect label == @truth[label.frame]
+      expect label.exposure == wanted.exposure and label.gain == wanted.gain
+      expect label.lens == :settled(wanted.focus)
+      expect @picture_frames().all(earlier => earlier < label.frame)
+    }
+
+    @outcomes.push(report.outcome)
+  }
+
+  expect @driver.outstanding() == @requests.size - @outcomes.size
+}
+
+// Runs until every request has been reported.
+pub fn Rig.finish(edit self) {
+  for _ in 0..100 * (@requests.size + 1) {
+    if @driver.outstanding() > 0 { @step() }
+  }
+
+  expect @driver.outstanding() == 0
+}
+
+// The frames of the pictures that have been reported.
+pub fn Rig.picture_frames(self) -> List<Frame> {
+  @outcomes.filter_map(outcome => if outcome is :captured(label) { label.frame } else { none })
+}
