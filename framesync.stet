@@ -18,10 +18,18 @@ pub type Outcome = queue.Outcome
 pub type Fault = queue.Fault
 
 // It's unique because a copy would miss the writes that the original made, and give false labels.
-pub unique type Driver { history: History, queue: Queue }
+pub unique type Driver {
+  history: History,
+  queue: Queue,
+
+  // The gaps of earlier frames have been served, or are known to be over.
+  next_gap: Frame,
+}
 
 // Returns a driver for a sensor that has just been reset. Nothing else may write its registers.
-pub fn Driver.new() -> Driver { Driver { history: History.new(), queue: Queue.new() } }
+pub fn Driver.new() -> Driver {
+  Driver { history: History.new(), queue: Queue.new(), next_gap: 0 }
+}
 
 // Asks for one picture. If its frame is spoiled, it's tried up to `retries` more times.
 pub fn Driver.submit(edit self, settings: Settings, retries: Size = 2) -> RequestId {
@@ -32,14 +40,18 @@ pub fn Driver.submit(edit self, settings: Settings, retries: Size = 2) -> Reques
 pub fn Driver.outstanding(self) -> Size { @queue.size() }
 
 // Writes the registers for the coming frames. Call it as the gap at the end of `frame` opens.
+// A gap may be skipped, and one that's repeated or known to be over is ignored.
 pub fn Driver.on_gap(edit self, frame: Frame) uses Bus {
+  if frame < @next_gap { return }
+  schedule.review(edit @queue, @history, frame)
   schedule.book(edit @queue, @history, frame)
-  writes.send(edit @history, schedule.target(@queue, @history, frame), frame)
+  @next_gap = writes.send(edit @history, schedule.target(@queue, @history, frame), frame)
 }
 
 // Returns the label for a frame's image, and finishes the request that the frame was booked for.
 // Call it for each image, in order. It returns none if the history no longer reaches that frame.
 pub fn Driver.on_image(edit self, frame: Frame) -> Label? {
+  @next_gap = max(@next_gap, frame)
   label = try @history.label(frame)
   if @queue.booking(@queue.first_open)?.frame == frame { @queue.deliver(label) }
   label

@@ -23,6 +23,17 @@ fn is_reachable(history: History, frame: Frame, settings: Settings, now: Frame) 
     and (frame == now + 1 or label.gain == settings.gain)
 }
 
+// Retries or fails each request whose frame can no longer be right. Doing that now, and not when
+// the image arrives, saves the frames in between.
+pub fn review(edit queue: Queue, history: History, now: Frame) {
+  for at in queue.first_open..queue.first_waiting {
+    booking = queue.booking(at) else continue
+    if not is_reachable(history, booking.frame, booking.settings, now) {
+      queue.spoil(at, :missed_write)
+    }
+  }
+}
+
 // Books each waiting request whose first write can go in this gap, for the earliest frame that it
 // can have. That's at most two requests, and all bookings after `now` have the same focus.
 pub fn book(edit queue: Queue, history: History, now: Frame) {

@@ -25,12 +25,15 @@ fn next_write(now: Registers, target: Settings) -> Write? {
 
 // Brings the registers as near to `target` as the gap that ends `frame` allows, and records what
 // lands. A refused write is sent again while there's room. A late one means that the gap is over.
-pub fn send(edit history: History, target: Settings, frame: Frame) uses Bus {
+// Returns the frame whose gap comes next.
+pub fn send(edit history: History, target: Settings, frame: Frame) -> Frame uses Bus {
   for _ in 0..sensor.writes_per_gap {
-    write = next_write(history.latest(), target) else return
+    write = next_write(history.latest(), target) else break
     :landed(landed) = Bus.write(write) else continue
     if landed < frame { panic("the bus says that a write landed before it was sent") }
     history.record(write, landed)
-    if landed > frame { return }
+    if landed > frame { return landed }
   }
+
+  frame + 1
 }

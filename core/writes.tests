@@ -8,7 +8,7 @@ fn Rig.gap(edit self, target: Settings, deliveries: [Delivery] = []) -> List<Wri
   @chip.deliver_next(deliveries)
   with Bus = edit @chip {
     earlier = Bus.write.calls.size
-    send(edit @history, target, frame)
+    _ = send(edit @history, target, frame)
     Bus.write.calls[earlier..].map(call => call.args.write)
   }
 }

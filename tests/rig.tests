@@ -28,9 +28,17 @@ pub fn Rig.submit(edit self, burst: [Settings], retries: Size = 2) {
 
 // Runs to the next gap, serves it, and hands over the images that have arrived.
 pub fn Rig.step(edit self) {
-  frame = @chip.run_to_gap()
-  with Bus = edit @chip { @driver.on_gap(frame) }
+  @serve(@chip.run_to_gap())
   expect @chip.overruns == 0
+  @hand_over_images()
+}
+
+pub fn Rig.serve(edit self, frame: Frame) {
+  with Bus = edit @chip { @driver.on_gap(frame) }
+  @collect_reports()
+}
+
+pub fn Rig.hand_over_images(edit self) {
   while @chip.next_image() is some(image) {
     @truth.push(image)
     expect @driver.on_image(image.frame) == image
