@@ -48,12 +48,15 @@ pub fn Driver.on_gap(edit self, frame: Frame) uses Bus {
   @next_gap = writes.send(edit @history, schedule.target(@queue, @history, frame), frame)
 }
 
-// Returns the label for a frame's image, and finishes the request that the frame was booked for.
-// Call it for each image, in order. It returns none if the history no longer reaches that frame.
-pub fn Driver.on_image(edit self, frame: Frame) -> Label? {
+// Returns the label for a frame's image, and settles the request that the frame was booked for.
+// It returns none if the image is so late that the history no longer reaches its frame.
+//
+// Call it for each image, in order. An image that's skipped counts as lost. `is_intact` is false if
+// the image was damaged on its way from the sensor.
+pub fn Driver.on_image(edit self, frame: Frame, is_intact: Bool = true) -> Label? {
   @next_gap = max(@next_gap, frame)
   label = try @history.label(frame)
-  if @queue.booking(@queue.first_open)?.frame == frame { @queue.deliver(label) }
+  @queue.receive(label, is_intact)
   label
 }
 

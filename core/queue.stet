@@ -83,14 +83,20 @@ pub fn Queue.last_booking(self, limit: Int = Int.max_value()) -> Booking? {
   none
 }
 
-// Gives an intact image to the oldest open request, which has to be booked for it.
-pub fn Queue.deliver(edit self, label: Label) {
-  require @first_open < @first_waiting
-
-  if fulfills(label, @requests[@first_open].settings) {
-    @finish(@first_open, :captured(label))
-  } else {
-    @spoil(@first_open, :missed_write)
+// Settles the bookings up to an image's frame. Images come in order, so earlier ones were lost.
+pub fn Queue.receive(edit self, label: Label, is_intact: Bool) {
+  for at in @first_open..@first_waiting {
+    booking = @booking(at) else continue
+    if booking.frame > label.frame { return }
+    if booking.frame < label.frame {
+      @spoil(at, :lost)
+    } else if not fulfills(label, booking.settings) {
+      @spoil(at, :missed_write)
+    } else if not is_intact {
+      @spoil(at, :damaged)
+    } else {
+      @finish(at, :captured(label))
+    }
   }
 }
 

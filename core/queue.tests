@@ -18,7 +18,7 @@ fn booked_queue(retries: [Size]) -> Queue {
 test "a request is reported once, when it has its picture" {
   var queue = booked_queue([0])
   expect queue.next_report() is none
-  queue.deliver(good_label(10))
+  queue.receive(good_label(10), true)
   expect queue.next_report() == Report { request: 0, outcome: :captured(good_label(10)) }
   expect queue.next_report() is none
   expect queue.submit(wanted, 0) == 1
@@ -27,15 +27,14 @@ test "a request is reported once, when it has its picture" {
 test "a picture with any wrong setting isn't accepted" {
   var queue = booked_queue([0])
   good = good_label(10)
-  queue.deliver(
-    each(
-      Label { ..good, exposure: 1001 },
-      Label { ..good, gain: 17 },
-      Label { ..good, lens: :settled(1) },
-      Label { ..good, lens: :moving(5, 0) },
-    )
+  wrong = each(
+    Label { ..good, exposure: 1001 },
+    Label { ..good, gain: 17 },
+    Label { ..good, lens: :settled(1) },
+    Label { ..good, lens: :moving(5, 0) },
   )
 
+  queue.receive(wrong, true)
   expect queue.next_report()?.outcome == :failed(:missed_write)
 }
 
@@ -43,7 +42,7 @@ test "a failure isn't reported ahead of an earlier request" {
   var queue = booked_queue([0, 0])
   queue.spoil(1, :missed_write)
   expect queue.next_report() is none
-  queue.deliver(good_label(10))
+  queue.receive(good_label(10), true)
   expect queue.next_report()?.request == 0
   expect queue.next_report() == Report { request: 1, outcome: :failed(:missed_write) }
 }
@@ -55,7 +54,7 @@ test "a retry cancels later bookings for free, and doesn't revive a failed reque
   expect queue.last_booking() is none
   for frame in [20, 21] { queue.book(frame) }
   expect queue.next_waiting() is none
-  for frame in [20, 21] { queue.deliver(good_label(frame)) }
+  for frame in [20, 21] { queue.receive(good_label(frame), true) }
   expect queue.next_report()?.outcome == :captured(good_label(20))
   expect queue.next_report()?.outcome == :failed(:missed_write)
   expect queue.next_report()?.outcome == :captured(good_label(21))

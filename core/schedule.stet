@@ -10,6 +10,10 @@ import ./queue { Queue }
 // The longest exposure that doesn't stretch its frame.
 const full_rate_exposure = sensor.shortest_frame - sensor.exposure_margin
 
+// An image is given up once this many more frames have ended. The history still has the label of
+// any frame that recent, even if each frame since has had a write, and one more write was late.
+const image_deadline = history.depth - 3
+
 // Whether a frame has the given settings, or will if the writes from now on are punctual.
 fn is_reachable(history: History, frame: Frame, settings: Settings, now: Frame) -> Bool {
   if frame >= now + 2 {
@@ -28,7 +32,9 @@ fn is_reachable(history: History, frame: Frame, settings: Settings, now: Frame) 
 pub fn review(edit queue: Queue, history: History, now: Frame) {
   for at in queue.first_open..queue.first_waiting {
     booking = queue.booking(at) else continue
-    if not is_reachable(history, booking.frame, booking.settings, now) {
+    if now >= booking.frame + image_deadline {
+      queue.spoil(at, :lost)
+    } else if not is_reachable(history, booking.frame, booking.settings, now) {
       queue.spoil(at, :missed_write)
     }
   }

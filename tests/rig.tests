@@ -13,6 +13,12 @@ pub data Rig {
 
   // What really exposed each frame that has ended.
   truth: List<Label> = [],
+
+  // What happens to images on their way to the driver. The lag is in frames.
+  image_lag: Size = 0,
+  lost: Set<Frame> = Set(),
+  damaged: Set<Frame> = Set(),
+  images_handled: Size = 0,
 }
 
 pub fn shot(exposure: Exposure, gain: Gain, focus: Focus = 0) -> Settings {
@@ -39,9 +45,15 @@ pub fn Rig.serve(edit self, frame: Frame) {
 }
 
 pub fn Rig.hand_over_images(edit self) {
-  while @chip.next_image() is some(image) {
-    @truth.push(image)
-    expect @driver.on_image(image.frame) == image
+  while @chip.next_image() is some(image) { @truth.push(image) }
+  while @images_handled < @truth.size - @image_lag {
+    frame = @images_handled
+    @images_handled += 1
+    if @lost.has(frame) { continue }
+    label = @driver.on_image(frame, not @damaged.has(frame))
+
+    // A label is never wrong, and is only missing for an image that's very late.
+    expect label == @truth[frame] or (label is none and @truth.size - frame > 13)
   }
 
   @collect_reports()
@@ -55,6 +67,7 @@ fn Rig.collect_reports(edit self) {
       expect label == @truth[label.frame]
       expect label.exposure == wanted.exposure and label.gain == wanted.gain
       expect label.lens == :settled(wanted.focus)
+      expect not @lost.has(label.frame) and not @damaged.has(label.frame)
       expect @picture_frames().all(earlier => earlier < label.frame)
     }
 

@@ -1,0 +1,57 @@
+// Bursts in which images are damaged, lost or slow.
+
+import framesync { Outcome }
+import ../sensor { Exposure, Gain }
+import ./rig { Rig, shot }
+
+// Without faults, this gets frames 2, 3 and 4.
+const burst = [shot(100, 32), shot(200, 48), shot(300, 64)]
+
+fn run(take start: Rig, retries: Size = 2) -> Rig {
+  var rig = start
+  rig.submit(burst, retries)
+  rig.finish()
+  rig
+}
+
+test "a damaged picture is retaken, and the later ones after it" {
+  expect run(Rig { damaged: Set.of([2]) }).picture_frames() == [5, 6, 7]
+}
+
+test "a lost picture is retaken once the next image shows that it's missing" {
+  expect run(Rig { lost: Set.of([3]) }).picture_frames() == [2, 7, 8]
+}
+
+test "without retries, each failure says why, and the other pictures are kept" {
+  rig = run(Rig { damaged: Set.of([2]), lost: Set.of([3]) }, retries: 0)
+  expect rig.outcomes[..2] == [:failed(:damaged), :failed(:lost)]
+  expect rig.picture_frames() == [4]
+}
+
+test "if images stop coming, every request still fails in the end" {
+  expect run(Rig { image_lag: 1_000_000 }).outcomes == List.filled(3, Outcome.failed(:lost))
+}
+
+fn long_burst(image_lag: Size) -> Rig {
+  var rig = Rig { image_lag }
+  rig.submit(List.filled_by(60, i => shot(Exposure(100 + 100 * i), Gain(17 + i))), retries: 0)
+  rig.finish()
+  rig
+}
+
+test "images may be up to 12 frames late, and the burst keeps its rate" {
+  expect long_burst(each(0..=12)).picture_frames() == List.filled_by(60, i => i + 2)
+}
+
+test "images that are later than that are given up" {
+  expect long_burst(each(13, 14, 30)).outcomes == List.filled(60, Outcome.failed(:lost))
+}
+
+test "an image that's repeated gets the same label, and finishes nothing" {
+  var rig = Rig {}
+  rig.submit([shot(1000, 16), shot(1000, 16)])
+  for _ in 0..2 { rig.step() }
+  expect rig.picture_frames() == [1]
+  for frame in [1, 0] { expect rig.driver.on_image(frame) == rig.truth[frame] }
+  expect rig.driver.next_report() is none
+}
