@@ -1,0 +1,90 @@
+// Generated runs, in which every kind of fault can meet every other. The rig checks each label and
+// each report as they come.
+
+import random
+import ../sensor { Settings }
+import ../simulator { Delivery }
+import ./rig { Rig, shot }
+
+// With few values, a request often finds some of its settings already in place.
+type Choice = Int where 0 <= it < 3
+const exposures: [u16] = [1000, 3326, 65_527]
+const gains: [u16] = [16, 17, 256]
+const focuses: [u16] = [0, 256, 1023]
+
+type Trouble = bad_write(Delivery) | skip_gap | stale_gap | damage_image | lose_image
+
+type Step =
+  | submit(Settings)
+  | submit_familiar(Choice, Choice, Choice)
+  | run(Choice)
+  | run_with_images_first
+  | trouble(Trouble)
+
+type Lag = Int where 0 <= it <= 12
+
+fn Rig.perform(edit self, step: Step, retries: Size) {
+  match step {
+    :submit(settings) => @submit([settings], retries)
+    :submit_familiar(exposure, gain, focus) =>
+      @submit([shot(exposures[exposure], gains[gain], focuses[focus])], retries)
+    :run(more) => for _ in 0..=more { @step() }
+    :run_with_images_first => {
+      frame = @chip.run_to_gap()
+      @hand_over_images()
+      @serve(frame)
+    }
+    :trouble(:bad_write(delivery)) => @chip.deliver_next([delivery])
+    :trouble(:skip_gap) => _ = @chip.run_to_gap()
+    :trouble(:stale_gap) => {
+      frame = @chip.run_to_gap()
+      _ = @chip.run_to_gap()
+      @serve(frame)
+    }
+    :trouble(:damage_image) => @damaged.add(@images_handled)
+    :trouble(:lose_image) => @lost.add(@images_handled)
+  }
+}
+
+fn play(steps: [Step], image_lag: Size, retries: Size) -> Rig {
+  var rig = Rig { image_lag }
+  for step in steps { rig.perform(step, retries) }
+  rig.finish()
+  rig
+}
+
+test "every request is reported, whatever goes wrong" (
+  steps: List<Step>,
+  lag: u8,
+  retries: Choice,
+) {
+  rig = play(steps, lag % 20, retries)
+  expect rig.outcomes.size == rig.requests.size
+}
+
+test "one fault costs a request at most one retry" (steps: List<Step>, lag: Lag) {
+  rig = play(steps, lag, retries: steps.count(step => step is :trouble(_)))
+  expect rig.picture_frames().size == rig.requests.size
+}
+
+// Generated lists are short, so these runs are for the states that take a while to reach.
+test "a long, busy run keeps every rule" (seed: u64, lag: Lag, retries: Choice) {
+  var rng = random.new(seed), steps = List<Step>()
+  troubles = [
+    Trouble.bad_write(:refused),
+    :bad_write(:late(1)),
+    :bad_write(:late(2)),
+    :skip_gap,
+    :stale_gap,
+    :damage_image,
+    :lose_image,
+  ]
+  for _ in 0..150 {
+    focus = if rng.below(4) == 0 { rng.below(3) } else { 0 }
+    steps.push(:submit_familiar(rng.below(3), rng.below(3), focus))
+    if rng.below(4) == 0 { steps.push(:trouble(troubles[rng.below(troubles.size)])) }
+    steps.push(if rng.below(4) == 0 { :run_with_images_first } else { :run(rng.below(3)) })
+  }
+
+  expect play(steps, lag, retries).outcomes.size == 150
+}
