@@ -1,0 +1,57 @@
+// Submits a million requests at once, which is over nine hours of pictures, and takes them with a
+// fault in about one frame of fifty. It checks every label and report, and prints how long it took.
+
+import framesync { Driver }
+import random
+import ../sensor { Bus, Exposure, Focus, Gain, Settings }
+import ../simulator { Delivery, Sensor }
+
+const requests = 1_000_000
+
+fn settings_of(request: Size) -> Settings {
+  Settings {
+    exposure: Exposure(1 + request * 7919 % 9000),
+    gain: Gain(16 + request * 31 % 241),
+    focus: Focus(request / 50 * 333 % 1024),
+  }
+}
+
+fn check(holds: Bool, rule: Str) {
+  if not holds { panic("broken: {rule}") }
+}
+
+fn main() {
+  var chip = Sensor.new(), driver = Driver.new(), rng = random.new(1)
+  var reports = 0, pictures = 0, frames = 0
+  start = Clock.monotonic()
+  for request in 0..requests { _ = driver.submit(settings_of(request)) }
+
+  while driver.outstanding() > 0 {
+    check(frames < 2 * requests, "the burst keeps moving")
+    if rng.below(100) == 0 { chip.deliver_next([Delivery.late(1)]) }
+    frame = chip.run_to_gap()
+    with Bus = edit chip { driver.on_gap(frame) }
+
+    while chip.next_image() is some(image) {
+      frames += 1
+      check(driver.on_image(image.frame, rng.below(100) != 0) == image, "labels are exact")
+      while driver.next_report() is some(report) {
+        check(report.request == reports, "reports are in order")
+        reports += 1
+        :captured(label) = report.outcome else continue
+        wanted = settings_of(report.request)
+        check(label == image, "a picture is reported with its image")
+        check(
+          (label.exposure, label.gain, label.lens)
+            == (wanted.exposure, wanted.gain, :settled(wanted.focus)),
+          "a picture has its request's settings",
+        )
+        pictures += 1
+      }
+    }
+  }
+
+  check(chip.overruns == 0, "writes fit in the gap")
+  check(reports == requests and pictures > requests - 100, "nearly every request is captured")
+  Console.print("{pictures} pictures in {frames} frames took {Clock.monotonic() - start}")
+}
