@@ -1,15 +1,22 @@
 // What the sensor holds at one moment, and how a write changes that.
 
 import ../sensor { Exposure, Focus, Frame, FrameLength, Gain, Lens, Write }
+import ./truth
 
 // The frames that the lens needs to cross its whole range.
-pub const longest_travel = 4
+const longest_travel = 4
 
 // The lens's latest move, which sets off as frame `start` begins.
 pub data Travel { from: Focus, to: Focus, start: Frame }
 
+pub spec fn Travel.exact_position(self, frame: Int) -> Int {
+  truth.toward(@from, @to, max(frame - @start, 0) * sensor.lens_speed)
+}
+
 // Returns where the lens is as a frame begins.
 fn Travel.position(self, frame: Frame) -> Focus {
+  claim result == @exact_position(frame)
+
   reach = (frame - @start).clamp(0, longest_travel) * sensor.lens_speed
   Focus(Int(@to).clamp(Int(@from) - reach, Int(@from) + reach))
 }

@@ -1,0 +1,66 @@
+// What the datasheet says a frame is exposed with, given every write that has landed since the
+// reset. The claims about labels are stated in these terms, and none of this is compiled.
+
+import ../sensor { Frame, Label, Write }
+
+pub data Landing { write: Write, frame: Frame }
+
+// Each of these four is a register's value at the end of a frame.
+
+pub spec fn exposure_by(log: [Landing], frame: Int) -> Int {
+  last = log.last() else return sensor.reset_settings.exposure
+  if last.frame <= frame and last.write is :exposure(value) { return value }
+  exposure_by(log[..log.size - 1], frame)
+}
+
+pub spec fn frame_length_by(log: [Landing], frame: Int) -> Int {
+  last = log.last() else return sensor.shortest_frame
+  if last.frame <= frame and last.write is :frame_length(value) { return value }
+  frame_length_by(log[..log.size - 1], frame)
+}
+
+pub spec fn gain_by(log: [Landing], frame: Int) -> Int {
+  last = log.last() else return sensor.reset_settings.gain
+  if last.frame <= frame and last.write is :gain(value) { return value }
+  gain_by(log[..log.size - 1], frame)
+}
+
+pub spec fn focus_by(log: [Landing], frame: Int) -> Int {
+  last = log.last() else return sensor.reset_settings.focus
+  if last.frame <= frame and last.write is :focus(value) { return value }
+  focus_by(log[..log.size - 1], frame)
+}
+
+// Where the lens is at the end of a frame. In each frame it heads for the focus that was last
+// written before that frame began.
+pub spec fn lens_by(log: [Landing], frame: Int) -> Int {
+  decreases max(frame + 1, 0)
+
+  if frame < 0 { return sensor.reset_settings.focus }
+  toward(lens_by(log, frame - 1), focus_by(log, frame - 1), sensor.lens_speed)
+}
+
+pub spec fn toward(from: Int, to: Int, reach: Int) -> Int {
+  max(from - reach, min(to, from + reach))
+}
+
+pub spec fn is_true_label(label: Label, log: [Landing]) -> Bool {
+  start = lens_by(log, label.frame - 1)
+  end = lens_by(log, label.frame)
+  label.exposure == exposure_by(log, label.frame - 2)
+    and label.frame_length == frame_length_by(log, label.frame - 2)
+    and label.gain == gain_by(log, label.frame - 1)
+    and match label.lens {
+      :settled(position) => position == start and position == end
+      :moving(from, to) => from == start and to == end and from != to
+    }
+}
+
+// A write doesn't move the lens until the frame after the one that it lands in.
+pub proof fn lens_ignores_later_write(log: [Landing], later: Landing, frame: Int) {
+  require frame <= later.frame
+  claim lens_by(log + [later], frame) == lens_by(log, frame)
+  decreases max(frame + 1, 0)
+
+  if frame >= 0 { lens_ignores_later_write(log, later, frame - 1) }
+}
