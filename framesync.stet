@@ -9,6 +9,7 @@ pub module
 import ./core/history { History }
 import ./core/queue { Queue }
 import ./core/schedule
+import ./core/truth
 import ./core/writes
 import ./sensor { Bus, Frame, Label, Settings }
 
@@ -25,9 +26,15 @@ pub unique type Driver {
   // The gaps of earlier frames have been served, or are known to be over.
   next_gap: Frame,
 }
+  // No exposure is longer than its frame.
+  claim truth.exposures_fit(@history.log)
+
+  claim @history.last_landing() <= @next_gap
 
 // Returns a driver for a sensor that has just been reset. Nothing else may write its registers.
 pub fn Driver.new() -> Driver {
+  claim result.history.log == []
+
   Driver { history: History.new(), queue: Queue.new(), next_gap: 0 }
 }
 
@@ -42,6 +49,27 @@ pub fn Driver.outstanding(self) -> Size { @queue.size() }
 // Writes the registers for the coming frames. Call it as the gap at the end of `frame` opens.
 // A gap may be skipped, and one that's repeated or known to be over is ignored.
 pub fn Driver.on_gap(edit self, frame: Frame) uses Bus {
+  // The history's log gains exactly what the sensor acknowledged. None of that lands before a frame
+  // that has been labeled, so by `truth.label_is_final` those labels stay true.
+  claim @history.log == old @history.log + truth.landings(Bus.write.calls)
+  claim @next_gap >= old @next_gap
+  claim if succeeds {
+    every Bus.write(_) returned answer {
+      if answer is :landed(landed) { landed >= old @next_gap }
+    }
+  }
+
+  // The writes fit in the gap: there are few enough, none follows a late one, and no gap is served
+  // twice.
+  claim Bus.write.calls.size <= sensor.writes_per_gap
+  claim before Bus.write(_) {
+    every Bus.write(_) returned answer {
+      if answer is :landed(landed) { landed == frame }
+    }
+  }
+
+  claim @next_gap > frame and if frame < old @next_gap { Bus.write never called }
+
   if frame < @next_gap { return }
   schedule.review(edit @queue, @history, frame)
   schedule.book(edit @queue, @history, frame)
@@ -54,6 +82,14 @@ pub fn Driver.on_gap(edit self, frame: Frame) uses Bus {
 // Call it for each image, in order. An image that's skipped counts as lost. `is_intact` is false if
 // the image was damaged on its way from the sensor.
 pub fn Driver.on_image(edit self, frame: Frame, is_intact: Bool = true) -> Label? {
+  // A label is true, and any recent frame gets one.
+  claim if result is some(label) {
+    label.frame == frame and truth.is_true_label(label, @history.log)
+  }
+
+  claim if frame >= old @next_gap - 13 { result is not none }
+  claim @history.log == old @history.log and @next_gap == max(old @next_gap, frame)
+
   @next_gap = max(@next_gap, frame)
   label = try @history.label(frame)
   @queue.receive(label, is_intact)

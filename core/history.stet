@@ -25,6 +25,7 @@ pub type History {
   }
 
   claim @snapshots[@newest].frame >= -2
+  claim truth.exposures_fit(@log)
 
   claim every slot in 0..depth {
     every frame: Int {
@@ -78,11 +79,17 @@ fn History.snapshot(self, age: Int) -> read Snapshot {
 }
 
 // What the registers hold now.
-pub fn History.latest(self) -> Registers { @snapshot(0).registers }
+pub fn History.latest(self) -> Registers {
+  claim result.exposure + sensor.exposure_margin <= result.frame_length
+
+  prove covers(@snapshots, @newest, @newest, @last_landing())
+  @snapshot(0).registers
+}
 
 // Writes have to be recorded in the order that they landed.
 pub fn History.record(edit self, write: Write, landed: Frame) {
   require landed >= @snapshot(0).frame
+  proved require @latest().has_room_after(write)
   claim @log == old @log + [Landing { write, frame: landed }] and @last_landing() == landed
   claim @latest() == (old self).latest().after(write, landed)
 

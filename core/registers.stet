@@ -48,3 +48,10 @@ pub fn Registers.after(self, write: Write, landed: Frame) -> Registers {
     :focus(focus) => Registers { ..self, lens: @lens.redirected(focus, landed) }
   }
 }
+
+// Whether the exposure would fit in the frame if this write were the last to land.
+pub spec fn Registers.has_room_after(self, write: Write) -> Bool {
+  exposure = if write is :exposure(lines) { lines } else { @exposure }
+  frame_length = if write is :frame_length(lines) { lines } else { @frame_length }
+  exposure + sensor.exposure_margin <= frame_length
+}

@@ -1,9 +1,17 @@
 // What the datasheet says a frame is exposed with, given every write that has landed since the
 // reset. The claims about labels are stated in these terms, and none of this is compiled.
 
-import ../sensor { Frame, Label, Write }
+import ../sensor { Bus, Frame, Label, Write }
 
 pub data Landing { write: Write, frame: Frame }
+
+// The writes that the sensor acknowledged, out of some calls of the bus.
+pub spec fn landings(calls: [CallOf<Bus.write>]) -> [Landing] {
+  last = calls.last() else return []
+  earlier = landings(calls[..calls.size - 1])
+  some(:landed(frame)) = last.result else return earlier
+  earlier + [Landing { write: last.args.write, frame }]
+}
 
 // Each of these four is a register's value at the end of a frame.
 
@@ -54,6 +62,22 @@ pub spec fn is_true_label(label: Label, log: [Landing]) -> Bool {
       :settled(position) => position == start and position == end
       :moving(from, to) => from == start and to == end and from != to
     }
+}
+
+// This is about every frame, past or future, whether or not anyone asks for its label.
+pub spec fn exposures_fit(log: [Landing]) -> Bool {
+  every frame: Int {
+    exposure_by(log, frame) + sensor.exposure_margin <= frame_length_by(log, frame)
+  }
+}
+
+// A label stays true when a write lands in its frame, or in a later one.
+pub proof fn label_is_final(label: Label, log: [Landing], later: Landing) {
+  require is_true_label(label, log), later.frame >= label.frame
+  claim is_true_label(label, log + [later])
+
+  lens_ignores_later_write(log, later, label.frame - 1)
+  lens_ignores_later_write(log, later, label.frame)
 }
 
 // A write doesn't move the lens until the frame after the one that it lands in.

@@ -3,6 +3,7 @@
 import ../sensor { Bus, Exposure, Frame, FrameLength, Settings, Write }
 import ./history { History }
 import ./registers { Registers }
+import ./truth
 
 // Returns the shortest frame that has room for an exposure.
 pub fn frame_length_for(exposure: Exposure) -> FrameLength {
@@ -27,7 +28,24 @@ fn next_write(now: Registers, target: Settings) -> Write? {
 // lands. A refused write is sent again while there's room. A late one means that the gap is over.
 // Returns the frame whose gap comes next.
 pub fn send(edit history: History, target: Settings, frame: Frame) -> Frame uses Bus {
-  for _ in 0..sensor.writes_per_gap {
+  claim history.log == old history.log + truth.landings(Bus.write.calls)
+  claim result > frame and history.last_landing() <= max(old history.last_landing(), result)
+  claim if succeeds {
+    every Bus.write(_) returned answer {
+      if answer is :landed(landed) { landed >= frame }
+    }
+  }
+
+  claim Bus.write.calls.size <= sensor.writes_per_gap
+
+  for sent in 0..sensor.writes_per_gap {
+    invariant history.log == old history.log + truth.landings(Bus.write.calls)
+    invariant history.last_landing() <= max(old history.last_landing(), frame)
+    invariant Bus.write.calls.size == sent
+    invariant every Bus.write(_) returned answer {
+      if answer is :landed(landed) { landed == frame }
+    }
+
     write = next_write(history.latest(), target) else break
     :landed(landed) = Bus.write(write) else continue
     if landed < frame { panic("the bus says that a write landed before it was sent") }
