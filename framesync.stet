@@ -26,20 +26,32 @@ pub unique type Driver {
   // The gaps of earlier frames have been served, or are known to be over.
   next_gap: Frame,
 }
+  claim every pub method except [submit] { @queue.submitted == old @queue.submitted }
+  claim every pub method except [next_report] { @queue.reported == old @queue.reported }
+  claim every pub method except [on_gap] { @history.log == old @history.log }
+
   // No exposure is longer than its frame.
   claim truth.exposures_fit(@history.log)
+
+  // Every label that has been given out is still true, whatever has been written since.
+  claim every image in @queue.received {
+    image.label.frame <= @next_gap and truth.is_true_label(image.label, @history.log)
+  }
 
   claim @history.last_landing() <= @next_gap
 
 // Returns a driver for a sensor that has just been reset. Nothing else may write its registers.
 pub fn Driver.new() -> Driver {
-  claim result.history.log == []
+  claim result.history.log == [] and result.queue.submitted == [] and result.queue.reported == 0
 
   Driver { history: History.new(), queue: Queue.new(), next_gap: 0 }
 }
 
 // Asks for one picture. If its frame is spoiled, it's tried up to `retries` more times.
 pub fn Driver.submit(edit self, settings: Settings, retries: Size = 2) -> RequestId {
+  claim result == old @queue.submitted.size
+    and @queue.submitted == old @queue.submitted + [settings]
+
   @queue.submit(settings, retries)
 }
 
@@ -49,15 +61,8 @@ pub fn Driver.outstanding(self) -> Size { @queue.size() }
 // Writes the registers for the coming frames. Call it as the gap at the end of `frame` opens.
 // A gap may be skipped, and one that's repeated or known to be over is ignored.
 pub fn Driver.on_gap(edit self, frame: Frame) uses Bus {
-  // The history's log gains exactly what the sensor acknowledged. None of that lands before a frame
-  // that has been labeled, so by `truth.label_is_final` those labels stay true.
+  // The log, which labels are proved against, gains exactly what the sensor acknowledged.
   claim @history.log == old @history.log + truth.landings(Bus.write.calls)
-  claim @next_gap >= old @next_gap
-  claim if succeeds {
-    every Bus.write(_) returned answer {
-      if answer is :landed(landed) { landed >= old @next_gap }
-    }
-  }
 
   // The writes fit in the gap: there are few enough, none follows a late one, and no gap is served
   // twice.
@@ -68,7 +73,8 @@ pub fn Driver.on_gap(edit self, frame: Frame) uses Bus {
     }
   }
 
-  claim @next_gap > frame and if frame < old @next_gap { Bus.write never called }
+  claim @next_gap >= max(old @next_gap, frame + 1)
+    and if frame < old @next_gap { Bus.write never called }
 
   if frame < @next_gap { return }
   schedule.review(edit @queue, @history, frame)
@@ -88,7 +94,10 @@ pub fn Driver.on_image(edit self, frame: Frame, is_intact: Bool = true) -> Label
   }
 
   claim if frame >= old @next_gap - 13 { result is not none }
-  claim @history.log == old @history.log and @next_gap == max(old @next_gap, frame)
+  claim @next_gap == max(old @next_gap, frame)
+  claim @queue.received
+    == old @queue.received
+      + if result is some(label) { [queue.Image { label, is_intact }] } else { [] }
 
   @next_gap = max(@next_gap, frame)
   label = try @history.label(frame)
@@ -97,4 +106,18 @@ pub fn Driver.on_image(edit self, frame: Frame, is_intact: Bool = true) -> Label
 }
 
 // Returns the report on the oldest request, once that has finished.
-pub fn Driver.next_report(edit self) -> Report? { @queue.next_report() }
+pub fn Driver.next_report(edit self) -> Report? {
+  // Reports come in order, and none is skipped or repeated.
+  claim @queue.reported == old @queue.reported + if result is none { 0 } else { 1 }
+  claim if result is some(report) {
+    report.request == old @queue.reported and report.request < @queue.submitted.size
+  }
+
+  // A picture is an intact image that was really exposed with its request's settings.
+  claim if result is some(report) and report.outcome is :captured(label) {
+    queue.is_picture_for(label, @queue.submitted[report.request], @queue.received)
+      and truth.is_true_label(label, @history.log)
+  }
+
+  @queue.next_report()
+}

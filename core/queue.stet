@@ -28,24 +28,68 @@ data Request { settings: Settings, retries_left: Size, state: State }
 // finished, so there may be finished ones anywhere.
 pub type Queue {
   requests: Deque<Request>,
-  reported: Size,
+  pub readonly reported: Size,
   pub readonly first_open: Size,
   pub readonly first_waiting: Size,
+
+  // Only proofs can see these two, which keep every request and every image.
+  pub readonly submitted: ProofOnly<List<Settings>>,
+  pub readonly received: ProofOnly<List<Image>>,
 } where first_open <= first_waiting <= requests.size
+  claim @submitted.size == @reported + @requests.size
+  claim every at in 0..@requests.size { @requests[at].settings == @submitted[@reported + at] }
+  claim every at in 0..@first_open { @requests[at].state is :finished(_) }
+  claim every at in 0..@requests.size {
+    if @requests[at].state is :finished(:captured(label)) {
+      is_picture_for(label, @requests[at].settings, @received)
+    }
+  }
+
+pub data Image { label: Label, is_intact: Bool }
+
+// Whether an intact image arrived with this label, and the label has the wanted settings.
+pub spec fn is_picture_for(label: Label, wanted: Settings, received: [Image]) -> Bool {
+  received.has(Image { label, is_intact: true })
+    and label.exposure == wanted.exposure
+    and label.gain == wanted.gain
+    and label.lens is :settled(position)
+    and position == wanted.focus
+}
 
 pub fn Queue.new() -> Queue {
-  Queue { requests: Deque(), reported: 0, first_open: 0, first_waiting: 0 }
+  claim result.submitted == [] and result.received == [] and result.reported == 0
+
+  Queue {
+    requests: Deque(),
+    reported: 0,
+    first_open: 0,
+    first_waiting: 0,
+    submitted: proof_only([]),
+    received: proof_only([]),
+  }
 }
 
 pub fn Queue.size(self) -> Size { @requests.size }
 
 pub fn Queue.submit(edit self, settings: Settings, retries: Size) -> RequestId {
+  claim result == old @submitted.size and @submitted == old @submitted + [settings]
+
+  @submitted = proof_only(@submitted + [settings])
   @requests.push_back(Request { settings, retries_left: retries, state: :waiting })
   @reported + @requests.size - 1
 }
 
 // Removes the oldest request and reports on it, if it has finished.
 pub fn Queue.next_report(edit self) -> Report? {
+  claim @reported == old @reported + if result is none { 0 } else { 1 }
+  claim if result is some(report) {
+    report.request == old @reported
+      and report.request < @submitted.size
+      and if report.outcome is :captured(label) {
+        is_picture_for(label, @submitted[report.request], @received)
+      }
+  }
+
   if @first_open == 0 { return none }
   :finished(outcome) = @requests[0].state else panic("requests before first_open have finished")
   @first_open -= 1
@@ -85,6 +129,9 @@ pub fn Queue.last_booking(self, limit: Int = Int.max_value()) -> Booking? {
 
 // Settles the bookings up to an image's frame. Images come in order, so earlier ones were lost.
 pub fn Queue.receive(edit self, label: Label, is_intact: Bool) {
+  claim @received == old @received + [Image { label, is_intact }]
+
+  @received = proof_only(@received + [Image { label, is_intact }])
   for at in @first_open..@first_waiting {
     booking = @booking(at) else continue
     if booking.frame > label.frame { return }
@@ -123,6 +170,9 @@ pub fn Queue.spoil(edit self, at: Size, fault: Fault) {
 
 fn Queue.finish(edit self, at: Size, outcome: Outcome) {
   require at < @first_waiting
+  proved require if outcome is :captured(label) {
+    is_picture_for(label, @requests[at].settings, @received)
+  }
 
   @requests[at].state = :finished(outcome)
   while @first_open < @first_waiting and @requests[@first_open].state is :finished(_) {

@@ -1,6 +1,6 @@
 // Turns the settings that the registers should hold into the writes of one gap.
 
-import ../sensor { Bus, Exposure, Frame, FrameLength, Settings, Write }
+import ../sensor { Bus, Exposure, Frame, FrameLength, Label, Settings, Write }
 import ./history { History }
 import ./registers { Registers }
 import ./truth
@@ -30,9 +30,9 @@ fn next_write(now: Registers, target: Settings) -> Write? {
 pub fn send(edit history: History, target: Settings, frame: Frame) -> Frame uses Bus {
   claim history.log == old history.log + truth.landings(Bus.write.calls)
   claim result > frame and history.last_landing() <= max(old history.last_landing(), result)
-  claim if succeeds {
-    every Bus.write(_) returned answer {
-      if answer is :landed(landed) { landed >= frame }
+  claim every label: Label {
+    if label.frame <= frame and truth.is_true_label(label, old history.log) {
+      truth.is_true_label(label, history.log)
     }
   }
 
@@ -41,6 +41,12 @@ pub fn send(edit history: History, target: Settings, frame: Frame) -> Frame uses
   for sent in 0..sensor.writes_per_gap {
     invariant history.log == old history.log + truth.landings(Bus.write.calls)
     invariant history.last_landing() <= max(old history.last_landing(), frame)
+    invariant every label: Label {
+      if label.frame <= frame and truth.is_true_label(label, old history.log) {
+        truth.is_true_label(label, history.log)
+      }
+    }
+
     invariant Bus.write.calls.size == sent
     invariant every Bus.write(_) returned answer {
       if answer is :landed(landed) { landed == frame }
@@ -49,6 +55,16 @@ pub fn send(edit history: History, target: Settings, frame: Frame) -> Frame uses
     write = next_write(history.latest(), target) else break
     :landed(landed) = Bus.write(write) else continue
     if landed < frame { panic("the bus says that a write landed before it was sent") }
+    prove every label: Label {
+      if label.frame <= frame and truth.is_true_label(label, history.log) {
+        truth.is_true_label(label, history.log + [truth.Landing { write, frame: landed }])
+      }
+    } by {
+      if label.frame <= frame and truth.is_true_label(label, history.log) {
+        truth.label_is_final(label, history.log, truth.Landing { write, frame: landed })
+      }
+    }
+
     history.record(write, landed)
     if landed > frame { return landed }
   }
