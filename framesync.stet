@@ -76,6 +76,8 @@ pub fn Driver.on_gap(edit self, frame: Frame) uses Bus {
   claim @next_gap >= max(old @next_gap, frame + 1)
     and if frame < old @next_gap { Bus.write never called }
 
+  claim terminates
+
   if frame < @next_gap { return }
   schedule.review(edit @queue, @history, frame)
   schedule.book(edit @queue, @history, frame)
@@ -99,6 +101,9 @@ pub fn Driver.on_image(edit self, frame: Frame, is_intact: Bool = true) -> Label
     == old @queue.received
       + if result is some(label) { [queue.Image { label, is_intact }] } else { [] }
 
+  claim never allocates
+  claim terminates
+
   @next_gap = max(@next_gap, frame)
   label = try @history.label(frame)
   @queue.receive(label, is_intact)
@@ -118,6 +123,8 @@ pub fn Driver.next_report(edit self) -> Report? {
     queue.is_picture_for(label, @queue.submitted[report.request], @queue.received)
       and truth.is_true_label(label, @history.log)
   }
+
+  claim never allocates
 
   @queue.next_report()
 }

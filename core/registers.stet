@@ -26,6 +26,11 @@ pub fn Travel.during(self, frame: Frame) -> Lens {
   if position == @to { :settled(position) } else { :moving(position, @position(frame + 1)) }
 }
 
+// Returns the first frame that the lens is still for.
+pub fn Travel.first_settled_frame(self) -> Frame {
+  @start + (Int(@to) - Int(@from)).abs().ceil_div(sensor.lens_speed)
+}
+
 // Returns the move that follows if a write of `focus` lands in the given frame.
 pub fn Travel.redirected(self, focus: Focus, landed: Frame) -> Travel {
   Travel { from: @position(landed + 1), to: focus, start: landed + 1 }

@@ -3,9 +3,9 @@
 // Everywhere here, `now` is the frame whose gap is being served. In a steady burst, that gap has
 // the gain of one request, for frame now + 1, and the exposure of the next, for frame now + 2.
 
-import ../sensor { Frame, Settings }
+import ../sensor { Focus, Frame, Settings }
 import ./history { History }
-import ./queue { Queue }
+import ./queue { Booking, Queue }
 
 // The longest exposure that doesn't stretch its frame.
 const full_rate_exposure = sensor.shortest_frame - sensor.exposure_margin
@@ -14,14 +14,18 @@ const full_rate_exposure = sensor.shortest_frame - sensor.exposure_margin
 // any frame that recent, even if each frame since has had a write, and one more write was late.
 const image_deadline = history.depth - 3
 
+// Returns the first frame that can have any exposure and gain, with the lens settled at `focus`.
+fn first_free_frame(history: History, focus: Focus, now: Frame) -> Frame {
+  max(now + 2, history.latest().lens.redirected(focus, now).first_settled_frame())
+}
+
 // Whether a frame has the given settings, or will if the writes from now on are punctual.
 fn is_reachable(history: History, frame: Frame, settings: Settings, now: Frame) -> Bool {
   if frame >= now + 2 {
-    lens = history.latest().lens.redirected(settings.focus, now)
-    return lens.during(frame) is :settled(_)
+    return frame >= first_free_frame(history, settings.focus, now)
   }
 
-  label = history.label(frame) else return false
+  label = history.label(frame) else panic("a booking is given up before its frame is forgotten")
   label.exposure == settings.exposure
     and label.lens == :settled(settings.focus)
     and (frame == now + 1 or label.gain == settings.gain)
@@ -30,6 +34,8 @@ fn is_reachable(history: History, frame: Frame, settings: Settings, now: Frame) 
 // Retries or fails each request whose frame can no longer be right. Doing that now, and not when
 // the image arrives, saves the frames in between.
 pub fn review(edit queue: Queue, history: History, now: Frame) {
+  claim never allocates
+
   for at in queue.first_open..queue.first_waiting {
     booking = queue.booking(at) else continue
     if now >= booking.frame + image_deadline {
@@ -43,16 +49,19 @@ pub fn review(edit queue: Queue, history: History, now: Frame) {
 // Books each waiting request whose first write can go in this gap, for the earliest frame that it
 // can have. That's at most two requests, and all bookings after `now` have the same focus.
 pub fn book(edit queue: Queue, history: History, now: Frame) {
-  while queue.next_waiting() is some(settings) {
-    var frame = now + 1
-    if queue.last_booking() is some(last) and last.frame > now {
+  claim never allocates
+
+  for _ in 0..2 {
+    settings = queue.next_waiting() else return
+    if upcoming(queue, now) is some(last) {
       // The lens has to stay where it is until that picture has been taken.
       if last.frame > now + 1 or last.settings.focus != settings.focus { return }
-      frame += 1
+    } else if is_reachable(history, now + 1, settings, now) {
+      queue.book(now + 1)
+      continue
     }
 
-    while not is_reachable(history, frame, settings, now) { frame += 1 }
-    queue.book(frame)
+    queue.book(first_free_frame(history, settings.focus, now))
   }
 }
 
@@ -61,17 +70,21 @@ pub fn book(edit queue: Queue, history: History, now: Frame) {
 // That takes at most three writes. Gain only changes for a booking of the next frame, and then the
 // lens is already in place.
 pub fn target(queue: Queue, history: History, now: Frame) -> Settings {
+  claim never allocates
+
   held = history.latest()
   Settings {
     // A frame that nobody has booked runs at the full rate, so that the next request starts sooner.
     exposure: booked_for(queue, now + 2)?.exposure else min(held.exposure, full_rate_exposure),
     gain: booked_for(queue, now + 1)?.gain else held.gain,
-    focus: if queue.last_booking() is some(last) and last.frame > now {
-      last.settings.focus
-    } else {
-      held.lens.to
-    },
+    focus: upcoming(queue, now)?.settings.focus else held.lens.to,
   }
+}
+
+// Returns the last booking, if its frame hasn't begun.
+fn upcoming(queue: Queue, now: Frame) -> Booking? {
+  last = try queue.last_booking()
+  if last.frame > now { last } else { none }
 }
 
 fn booked_for(queue: Queue, frame: Frame) -> Settings? {
