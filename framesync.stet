@@ -26,6 +26,7 @@ pub unique type Driver {
   // The gaps of earlier frames have been served, or are known to be over.
   next_gap: Frame,
 }
+  // The claims below refer to these three records, and only one method adds to each.
   claim every pub method except [submit] { @queue.submitted == old @queue.submitted }
   claim every pub method except [next_report] { @queue.reported == old @queue.reported }
   claim every pub method except [on_gap] { @history.log == old @history.log }

@@ -20,6 +20,7 @@ pub type History {
   // Every write that was recorded, which only proofs can see.
   pub readonly log: ProofOnly<List<Landing>>,
 } where 0 <= newest < depth
+  // Each snapshot is for a different frame, so the ring reaches at least `depth` frames back.
   claim every slot in 0..depth {
     @snapshots[slot].frame <= max(@snapshots[@newest].frame - age_of(slot, @newest), -2)
   }
@@ -27,6 +28,7 @@ pub type History {
   claim @snapshots[@newest].frame >= -2
   claim truth.exposures_fit(@log)
 
+  // Each snapshot is right for all the frames that it stands for.
   claim every slot in 0..depth {
     every frame: Int {
       if covers(@snapshots, @newest, slot, frame) {
@@ -96,12 +98,8 @@ pub fn History.record(edit self, write: Write, landed: Frame) {
   held = @latest()
   snapshot = Snapshot { frame: landed, registers: held.after(write, landed) }
   spec landing = Landing { write, frame: landed }
-  prove every frame: Int {
-    if frame >= landed { agrees(held, @log, frame) }
-  } by {
-    prove if frame >= landed { covers(@snapshots, @newest, @newest, frame) }
-  }
 
+  // The new snapshot is right from this frame on, and the older ones are still right before it.
   prove every frame: Int {
     if frame >= landed { agrees(snapshot.registers, @log + [landing], frame) }
   } by {
@@ -116,8 +114,6 @@ pub fn History.record(edit self, write: Write, landed: Frame) {
         agrees(@snapshots[slot].registers, @log + [landing], frame)
       }
     }
-  } by {
-    if frame < landed { truth.lens_ignores_later_write(@log, landing, frame) }
   }
 
   @log = proof_only(@log + [landing])
@@ -131,8 +127,6 @@ fn History.at_end_of(self, frame: Int) -> Registers? {
   claim if frame >= max(@last_landing() - (depth - 1), -2) { result is not none }
 
   for age in 0..depth {
-    invariant age == 0 or frame < @snapshot(age - 1).frame
-
     snapshot = @snapshot(age)
     if snapshot.frame <= frame { return snapshot.registers }
   }
@@ -182,9 +176,7 @@ proof fn write_changes_later_frames(
 
   prove agrees(before, log, frame)
 
-  if frame == landing.frame {
-    truth.lens_ignores_later_write(log, landing, frame)
-  } else {
+  if frame > landing.frame {
     write_changes_later_frames(before, after, log, landing, frame - 1)
   }
 }

@@ -75,16 +75,4 @@ pub spec fn exposures_fit(log: [Landing]) -> Bool {
 pub proof fn label_is_final(label: Label, log: [Landing], later: Landing) {
   require is_true_label(label, log), later.frame >= label.frame
   claim is_true_label(label, log + [later])
-
-  lens_ignores_later_write(log, later, label.frame - 1)
-  lens_ignores_later_write(log, later, label.frame)
-}
-
-// A write doesn't move the lens until the frame after the one that it lands in.
-pub proof fn lens_ignores_later_write(log: [Landing], later: Landing, frame: Int) {
-  require frame <= later.frame
-  claim lens_by(log + [later], frame) == lens_by(log, frame)
-  decreases max(frame + 1, 0)
-
-  if frame >= 0 { lens_ignores_later_write(log, later, frame - 1) }
 }

@@ -40,7 +40,6 @@ pub fn send(edit history: History, target: Settings, frame: Frame) -> Frame uses
 
   for sent in 0..sensor.writes_per_gap {
     invariant history.log == old history.log + truth.landings(Bus.write.calls)
-    invariant history.last_landing() <= max(old history.last_landing(), frame)
     invariant every label: Label {
       if label.frame <= frame and truth.is_true_label(label, old history.log) {
         truth.is_true_label(label, history.log)
@@ -48,9 +47,6 @@ pub fn send(edit history: History, target: Settings, frame: Frame) -> Frame uses
     }
 
     invariant Bus.write.calls.size == sent
-    invariant every Bus.write(_) returned answer {
-      if answer is :landed(landed) { landed == frame }
-    }
 
     write = next_write(history.latest(), target) else break
     :landed(landed) = Bus.write(write) else continue
