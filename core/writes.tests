@@ -1,3 +1,5 @@
+import sim
+import tasks
 import ../simulator { Delivery, Sensor }
 
 type Rig { chip: Sensor = Sensor.new(), history: History = History.new() }
@@ -50,4 +52,21 @@ test "no gap is overrun, and every exposure fits its frame" (
   for (target, deliveries) in gaps { _ = rig.gap(target, deliveries) }
   for _ in 0..3 { _ = rig.chip.run_to_gap() }
   expect rig.chip.overruns == 0
+}
+
+test "a bus whose frame count goes backward stops the driver, since labels would be false" {
+  sim.allow_panics(1)
+  Bus.write.answer_next(:landed(4))
+  was_stopped = {
+    _ = tasks.isolated(() => {
+      var history = History.new()
+      send(edit history, long, 5)
+    })
+
+    false
+  } catch tasks.StopReport(_) {
+    true
+  }
+
+  expect was_stopped
 }
