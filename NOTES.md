@@ -16,3 +16,14 @@ SPEC.md invents the sensor and gives no datasheet, so sensor.stet has one. These
 4. A picture that I'm given for a request has that request's settings. If its frame was spoiled, the request is retried or I'm told that it failed.
 5. The driver never sends more writes than fit in the gap.
 6. When nothing goes wrong, a burst takes one picture in every frame, except while the lens travels, and no frame is longer than its picture needs.
+
+## Other rules that a user would notice
+- A frame that no request has booked runs at the full rate. It keeps the last gain and focus, and the last exposure, cut to 3,325 lines if that was longer.
+- A refused write is sent again in the same gap while there's room. After a late write, nothing more is sent until the next gap.
+- A request that's retaken only because an earlier one was retried doesn't use up a retry. A request that fails doesn't disturb the later ones.
+- A failure gives the reason for its last attempt: `missed_write`, `damaged` or `lost`.
+- An image counts as lost when a later one arrives first, or when it hasn't arrived by the gap 13 frames after its own.
+- A picture is good if its exposure, gain and focus are right, even if a late write left its frame longer than it had to be.
+- A frame in which the lens moved is labeled with the lens's positions at its start and its end.
+- A gap that's repeated, or that a late write or an image shows to be over, is ignored.
+- There's no limit on waiting requests, and a request can't be canceled.
