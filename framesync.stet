@@ -26,10 +26,12 @@ pub unique type Driver {
   // The gaps of earlier frames have been served, or are known to be over.
   next_gap: Frame,
 }
-  // The claims below refer to these three records, and only one method adds to each.
+  // The claims below refer to these values, so no other method may change them.
   claim every pub method except [submit] { @queue.submitted == old @queue.submitted }
   claim every pub method except [next_report] { @queue.reported == old @queue.reported }
   claim every pub method except [on_gap] { @history.log == old @history.log }
+  claim every pub method except [on_image] { @queue.received == old @queue.received }
+  claim every pub method except [on_gap, on_image] { @next_gap == old @next_gap }
 
   // No exposure is longer than its frame.
   claim truth.exposures_fit(@history.log)
@@ -44,6 +46,7 @@ pub unique type Driver {
 // Returns a driver for a sensor that has just been reset. Nothing else may write its registers.
 pub fn Driver.new() -> Driver {
   claim result.history.log == [] and result.queue.submitted == [] and result.queue.reported == 0
+  claim result.queue.received == [] and result.next_gap == 0
 
   Driver { history: History.new(), queue: Queue.new(), next_gap: 0 }
 }
@@ -76,6 +79,10 @@ pub fn Driver.on_gap(edit self, frame: Frame) uses Bus {
 
   claim @next_gap >= max(old @next_gap, frame + 1)
     and if frame < old @next_gap { Bus.write never called }
+
+  // The driver never takes the sensor to be further on than it has been told.
+  claim @next_gap == max(old @next_gap, frame + 1)
+    or last Bus.write returned answer and answer == :landed(@next_gap)
 
   claim terminates
 

@@ -30,6 +30,7 @@ fn next_write(now: Registers, target: Settings) -> Write? {
 pub fn send(edit history: History, target: Settings, frame: Frame) -> Frame uses Bus {
   claim history.log == old history.log + truth.landings(Bus.write.calls)
   claim result > frame and history.last_landing() <= max(old history.last_landing(), result)
+  claim result == frame + 1 or last Bus.write returned answer and answer == :landed(result)
   claim every label: Label {
     if label.frame <= frame and truth.is_true_label(label, old history.log) {
       truth.is_true_label(label, history.log)
