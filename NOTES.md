@@ -7,6 +7,7 @@ SPEC.md invents the sensor and gives no datasheet, so sensor.stet has one. These
 - **How late does the frame length take effect?** Two frames, like exposure. The order of writes that keeps an exposure inside its frame depends on the two delays being equal.
 - **How long does the lens take to settle?** It travels up to 256 steps in a frame, whatever that frame's length, so a move takes one to four frames.
 - **How short is the gap?** It fits three writes.
+- **Which gap did a late or refused write go into?** An acknowledgment names a frame, and not a part of it, so a late write counts against the gap of the frame that it landed in. A refusal names no frame, so one that no acknowledgment follows counts against the next gap that's served. That isn't enough for an owner who passes a backlog of old gaps while every write is refused, and nothing would be, unless refusals named their frame too.
 - **Does "in order" cover the pictures, or only the reports?** Both. So a retry also retakes the later requests that were under way, which costs a few frames.
 
 ## Rules that must always hold
@@ -20,6 +21,7 @@ SPEC.md invents the sensor and gives no datasheet, so sensor.stet has one. These
 ## Other rules that a user would notice
 - A frame that no request has booked runs at the full rate. It keeps the last gain and focus, and the last exposure, cut to 3,325 lines if that was longer.
 - A refused write is sent again in the same gap while there's room. After a late write, nothing more is sent until the next gap.
+- A request whose writes don't fit in what's left of a gap waits for the next one, which doesn't use up a retry.
 - A request that's retaken only because an earlier one was retried doesn't use up a retry. A request that fails doesn't disturb the later ones.
 - A failure gives the reason for its last attempt: `missed_write`, `damaged` or `lost`.
 - An image counts as lost when a later one arrives first, or when it hasn't arrived by the gap 13 frames after its own.

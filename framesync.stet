@@ -10,7 +10,7 @@ import ./core/history { History }
 import ./core/queue { Queue }
 import ./core/schedule
 import ./core/truth
-import ./core/writes
+import ./core/writes { Spill }
 import ./sensor { Bus, Frame, Label, Settings }
 
 pub type RequestId = queue.RequestId
@@ -25,6 +25,7 @@ pub unique type Driver {
 
   // The gaps of earlier frames have been served, or are known to be over.
   next_gap: Frame,
+  spill: Spill,
 }
   // The claims below refer to these values, so no other method may change them.
   claim every pub method except [submit] { @queue.submitted == old @queue.submitted }
@@ -48,7 +49,7 @@ pub fn Driver.new() -> Driver {
   claim result.history.log == [] and result.queue.submitted == [] and result.queue.reported == 0
   claim result.queue.received == [] and result.next_gap == 0
 
-  Driver { history: History.new(), queue: Queue.new(), next_gap: 0 }
+  Driver { history: History.new(), queue: Queue.new(), next_gap: 0, spill: Spill {} }
 }
 
 // Asks for one picture. If its frame is spoiled, it's tried up to `retries` more times.
@@ -87,9 +88,14 @@ pub fn Driver.on_gap(edit self, frame: Frame) uses Bus {
   claim terminates
 
   if frame < @next_gap { return }
+  var room = @spill.room_in(frame)
   schedule.review(edit @queue, @history, frame)
-  schedule.book(edit @queue, @history, frame)
-  @next_gap = writes.send(edit @history, schedule.target(@queue, @history, frame), frame)
+  schedule.book(edit @queue, @history, frame, room)
+
+  // If a request is waiting for a whole gap, any write now could take room from the next one too.
+  if @queue.is_stalled() { room = 0 }
+  @spill = writes.send(edit @history, schedule.target(@queue, @history, frame), frame, room)
+  @next_gap = @spill.landed else (frame + 1)
 }
 
 // Returns the label for a frame's image, and settles the request that the frame was booked for.

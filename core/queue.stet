@@ -102,6 +102,9 @@ pub fn Queue.next_report(edit self) -> Report? {
 // Returns the settings of the request that's to be booked next.
 pub fn Queue.next_waiting(self) -> Settings? { @requests.get(@first_waiting)?.settings }
 
+// Whether the oldest unfinished request is waiting, in which case nothing is booked.
+pub fn Queue.is_stalled(self) -> Bool { @first_open == @first_waiting < @requests.size }
+
 // Books the request that `next_waiting` gave.
 pub fn Queue.book(edit self, frame: Frame) {
   require @first_waiting < @requests.size

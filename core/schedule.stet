@@ -6,6 +6,7 @@
 import ../sensor { Focus, Frame, Settings }
 import ./history { History }
 import ./queue { Booking, Queue }
+import ./writes { Room }
 
 // The longest exposure that doesn't stretch its frame.
 const full_rate_exposure = sensor.shortest_frame - sensor.exposure_margin
@@ -48,21 +49,47 @@ pub fn review(edit queue: Queue, history: History, now: Frame) {
 
 // Books each waiting request whose first write can go in this gap, for the earliest frame that it
 // can have. That's at most two requests, and all bookings after `now` have the same focus.
-pub fn book(edit queue: Queue, history: History, now: Frame) {
+//
+// If the gap has too little room for a request, that waits for the next one and keeps its retries.
+pub fn book(edit queue: Queue, history: History, now: Frame, room: Room) {
   claim never allocates
 
   for _ in 0..2 {
     settings = queue.next_waiting() else return
-    if upcoming(queue, now) is some(last) {
-      // The lens has to stay where it is until that picture has been taken.
-      if last.frame > now + 1 or last.settings.focus != settings.focus { return }
-    } else if is_reachable(history, now + 1, settings, now) {
-      queue.book(now + 1)
-      continue
+    frame = earliest_frame(queue, history, settings, now) else return
+    if room < sensor.writes_per_gap
+        and urgent_writes(queue, history, Booking { frame, settings }, now) > room {
+      return
     }
 
-    queue.book(first_free_frame(history, settings.focus, now))
+    queue.book(frame)
   }
+}
+
+// Returns the first frame that a waiting request can have, or none if it's too soon to book it.
+fn earliest_frame(queue: Queue, history: History, settings: Settings, now: Frame) -> Frame? {
+  if upcoming(queue, now) is some(last) {
+    // The lens has to stay where it is until that picture has been taken.
+    if last.frame > now + 1 or last.settings.focus != settings.focus { return none }
+  } else if is_reachable(history, now + 1, settings, now) {
+    return now + 1
+  }
+
+  first_free_frame(history, settings.focus, now)
+}
+
+// Counts the writes that couldn't wait for a later gap, if this booking were added.
+fn urgent_writes(queue: Queue, history: History, added: Booking, now: Frame) -> Int {
+  held = history.latest()
+  wanted = added.settings
+  next_picture = if added.frame == now + 1 { wanted } else { booked_for(queue, now + 1) }
+  is_exposure_due = added.frame == now + 2
+  [
+    next_picture is some(next) and next.gain != held.gain,
+    wanted.focus != held.lens.to,
+    is_exposure_due and writes.frame_length_for(wanted.exposure) > held.frame_length,
+    is_exposure_due and wanted.exposure != held.exposure,
+  ].count(is_needed => is_needed)
 }
 
 // Returns what the registers should hold when this gap ends.

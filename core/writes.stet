@@ -5,6 +5,20 @@ import ./history { History }
 import ./registers { Registers }
 import ./truth
 
+// How many more writes fit in a gap.
+pub type Room = Int where 0 <= it <= sensor.writes_per_gap
+
+// The writes at the end of a gap that may have gone into a later one, and so take up room there.
+// Only a punctual acknowledgment shows that the writes up to it didn't. `landed` is the frame that
+// the last of them landed in, or none if it was refused, since a refusal doesn't say when it was.
+pub data Spill { writes: Room = 0, landed: Frame? = none }
+
+// Returns the room that a gap is sure to have, if it's the next one to be served.
+pub fn Spill.room_in(self, frame: Frame) -> Room {
+  is_over = @landed is some(landed) and landed < frame
+  if is_over { sensor.writes_per_gap } else { sensor.writes_per_gap - @writes }
+}
+
 // Returns the shortest frame that has room for an exposure.
 pub fn frame_length_for(exposure: Exposure) -> FrameLength {
   max(exposure + sensor.exposure_margin, sensor.shortest_frame)
@@ -26,20 +40,23 @@ fn next_write(now: Registers, target: Settings) -> Write? {
 
 // Brings the registers as near to `target` as the gap that ends `frame` allows, and records what
 // lands. A refused write is sent again while there's room. A late one means that the gap is over.
-// Returns the frame whose gap comes next.
-pub fn send(edit history: History, target: Settings, frame: Frame) -> Frame uses Bus {
+pub fn send(edit history: History, target: Settings, frame: Frame, room: Room) -> Spill uses Bus {
   claim history.log == old history.log + truth.landings(Bus.write.calls)
-  claim result > frame and history.last_landing() <= max(old history.last_landing(), result)
-  claim result == frame + 1 or last Bus.write returned answer and answer == :landed(result)
+  claim history.last_landing() <= max(old history.last_landing(), result.landed else frame)
+  claim if result.landed is some(landed) {
+    landed > frame and last Bus.write returned answer and answer == :landed(landed)
+  }
+
   claim every label: Label {
     if label.frame <= frame and truth.is_true_label(label, old history.log) {
       truth.is_true_label(label, history.log)
     }
   }
 
-  claim Bus.write.calls.size <= sensor.writes_per_gap
+  claim Bus.write.calls.size <= room
 
-  for sent in 0..sensor.writes_per_gap {
+  var spilled = 0
+  for sent in 0..room {
     invariant history.log == old history.log + truth.landings(Bus.write.calls)
     invariant every label: Label {
       if label.frame <= frame and truth.is_true_label(label, old history.log) {
@@ -50,6 +67,7 @@ pub fn send(edit history: History, target: Settings, frame: Frame) -> Frame uses
     invariant Bus.write.calls.size == sent
 
     write = next_write(history.latest(), target) else break
+    spilled += 1
     :landed(landed) = Bus.write(write) else continue
     if landed < frame { panic("the bus says that a write landed before it was sent") }
     prove every label: Label {
@@ -63,8 +81,9 @@ pub fn send(edit history: History, target: Settings, frame: Frame) -> Frame uses
     }
 
     history.record(write, landed)
-    if landed > frame { return landed }
+    if landed > frame { return Spill { writes: spilled, landed } }
+    spilled = 0
   }
 
-  frame + 1
+  Spill { writes: spilled }
 }

@@ -2,7 +2,7 @@ import sim
 import tasks
 import ../simulator { Delivery, Sensor }
 
-type Rig { chip: Sensor = Sensor.new(), history: History = History.new() }
+type Rig { chip: Sensor = Sensor.new(), history: History = History.new(), spill: Spill = Spill {} }
 
 // Serves the next gap, and returns the writes that were sent in it.
 fn Rig.gap(edit self, target: Settings, deliveries: [Delivery] = []) -> List<Write> {
@@ -10,7 +10,7 @@ fn Rig.gap(edit self, target: Settings, deliveries: [Delivery] = []) -> List<Wri
   @chip.deliver_next(deliveries)
   with Bus = edit @chip {
     earlier = Bus.write.calls.size
-    _ = send(edit @history, target, frame)
+    @spill = send(edit @history, target, frame, @spill.room_in(frame))
     Bus.write.calls[earlier..].map(call => call.args.write)
   }
 }
@@ -41,7 +41,25 @@ test "nothing follows a late write until the next gap" {
 test "a refused write is sent again, but only while the gap lasts" {
   var rig = Rig {}
   expect rig.gap(long, [:refused, :refused, :refused]) == List.filled(3, Write.frame_length(9008))
+  expect rig.gap(long) == []  // Nothing shows that those three didn't go into this gap.
   expect rig.gap(long, [:refused]) == [:frame_length(9008), :frame_length(9008), :exposure(9000)]
+}
+
+// Returns the room in gap 1, and in gap 2 if gap 1 is skipped, after three writes were due in
+// gap 0.
+fn room_after(deliveries: [Delivery]) -> (Room, Room) {
+  var rig = Rig {}
+  _ = rig.gap(Settings { ..long, gain: 32 }, deliveries)
+  (rig.spill.room_in(1), rig.spill.room_in(2))
+}
+
+test room_after {
+  [:on_time, :on_time, :on_time] => (3, 3)
+  [:refused, :refused, :on_time] => (3, 3)
+  [:refused, :on_time, :late(1)] => (2, 3)
+  [:refused, :late(1)]           => (1, 3)
+  [:on_time, :on_time, :refused] => (2, 2)
+  [:refused, :refused, :refused] => (0, 0)
 }
 
 // The simulator panics if an exposure doesn't fit.
@@ -60,7 +78,7 @@ test "a bus whose frame count goes backward stops the driver, since labels would
   was_stopped = {
     _ = tasks.isolated(() => {
       var history = History.new()
-      send(edit history, long, 5)
+      send(edit history, long, 5, 3)
     })
 
     false

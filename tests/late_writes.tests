@@ -108,3 +108,38 @@ test "a gap that's repeated, or that a late write or an image shows to be over, 
   rig.finish()
   expect rig.picture_frames() == [6, 7, 8]
 }
+
+test "writes that are sent in a later gap than their own leave it only the room that's left" {
+  refusals = each(0..=3)
+  gap = each(2, 3, 20)
+  var rig = Rig {}
+  rig.submit([shot(8000, 16), shot(100, 16, 100)])
+  rig.step()
+  for _ in 0..gap { _ = rig.chip.run_to_gap() }
+  rig.chip.deliver_next(List.filled(refusals, Delivery.refused))
+  rig.serve(1)
+  rig.serve(gap)
+  expect rig.chip.overruns == 0
+  rig.finish()
+  expect rig.picture_frames().size == 2
+}
+
+// The first request is spoiled by its late gain. The second needs a focus, a length and an
+// exposure.
+test "a request that needs more room than a gap has left waits, and keeps its retries" {
+  var rig = Rig {}
+  rig.chip.deliver_next([:late(1)])
+  rig.submit([shot(1000, 32), shot(9000, 16, 100)], retries: 0)
+  rig.finish()
+  expect rig.outcomes[0] == :failed(:missed_write)
+  expect rig.picture_frames() == [4]
+}
+
+// Frames that nobody has booked are put back to the full rate, and here those writes are refused.
+test "on a bus that dies, a request doesn't wait forever for a whole gap" {
+  var rig = Rig {}
+  rig.chip.deliver_next([:on_time, :on_time, :late(1)] + List.filled(1000, Delivery.refused))
+  rig.submit([shot(9000, 32), shot(20_000, 16, 100)], retries: 0)
+  rig.finish()
+  expect rig.outcomes == List.filled(2, Outcome.failed(:missed_write))
+}

@@ -12,7 +12,13 @@ const exposures: [u16] = [1000, 3326, 65_527]
 const gains: [u16] = [16, 17, 256]
 const focuses: [u16] = [0, 256, 1023]
 
-type Trouble = bad_write(Delivery) | skip_gap | stale_gap | damage_image | lose_image
+type Trouble =
+  | bad_write(Delivery)
+  | skip_gap
+  | stale_gap
+  | stale_then_fresh_gap
+  | damage_image
+  | lose_image
 
 type Step =
   | submit(Settings)
@@ -40,6 +46,12 @@ fn Rig.perform(edit self, step: Step, retries: Size) {
       frame = @chip.run_to_gap()
       _ = @chip.run_to_gap()
       @serve(frame)
+    }
+    :trouble(:stale_then_fresh_gap) => {
+      frame = @chip.run_to_gap()
+      next = @chip.run_to_gap()
+      @serve(frame)
+      @serve(next)
     }
     :trouble(:damage_image) => @damaged.add(@images_handled)
     :trouble(:lose_image) => @lost.add(@images_handled)
@@ -76,6 +88,7 @@ test "a long, busy run keeps every rule" (seed: u64, lag: Lag, retries: Choice) 
     :bad_write(:late(2)),
     :skip_gap,
     :stale_gap,
+    :stale_then_fresh_gap,
     :damage_image,
     :lose_image,
   ]

@@ -35,12 +35,12 @@ pub fn Rig.submit(edit self, burst: [Settings], retries: Size = 2) {
 // Runs to the next gap, serves it, and hands over the images that have arrived.
 pub fn Rig.step(edit self) {
   @serve(@chip.run_to_gap())
-  expect @chip.overruns == 0
   @hand_over_images()
 }
 
 pub fn Rig.serve(edit self, frame: Frame) {
   with Bus = edit @chip { @driver.on_gap(frame) }
+  expect @chip.overruns == 0
   @collect_reports()
 }
 
