@@ -31,6 +31,7 @@ pub unique type Driver {
   claim every pub method except [submit] { @queue.submitted == old @queue.submitted }
   claim every pub method except [next_report] { @queue.reported == old @queue.reported }
   claim every pub method except [on_gap] { @history.log == old @history.log }
+  claim every pub method except [on_gap] { @spill == old @spill }
   claim every pub method except [on_image] { @queue.received == old @queue.received }
   claim every pub method except [on_gap, on_image] { @next_gap == old @next_gap }
 
@@ -40,6 +41,19 @@ pub unique type Driver {
   // Every label that has been given out is still true, whatever has been written since.
   claim every image in @queue.received {
     image.label.frame <= @next_gap and truth.is_true_label(image.label, @history.log)
+  }
+
+  // No frame takes more writes than fit in its gap, however many calls they came from.
+  claim every frame: Frame {
+    truth.writes_in(@history.log, frame) <= sensor.writes_per_gap
+  }
+
+  // A gap that's still to come has had at most one write land in it, which the spill accounts for.
+  claim if @spill.landed is some(landed) { landed <= @next_gap and @spill.writes > 0 }
+  claim every frame: Frame {
+    if frame >= @next_gap {
+      truth.writes_in(@history.log, frame) <= if @spill.landed == frame { 1 } else { 0 }
+    }
   }
 
   claim @history.last_landing() <= @next_gap
@@ -76,6 +90,21 @@ pub fn Driver.on_gap(edit self, frame: Frame) uses Bus {
     every Bus.write(_) returned answer {
       if answer is :landed(landed) { landed == frame }
     }
+  }
+
+  // They also fit beside the writes of the last gap that may have gone into this one. Those count
+  // even if they were refused, unless a late write's answer shows that they were over sooner.
+  claim if frame >= old @next_gap and (old @spill.landed is none or old @spill.landed == frame) {
+    old @spill.writes + Bus.write.calls.size <= sensor.writes_per_gap
+  }
+
+  claim if frame < old @next_gap {
+    @spill == old @spill
+  } else {
+    @spill.writes == truth.unplaced(Bus.write.calls, frame)
+      and if @spill.landed is some(landed) {
+        last Bus.write returned answer and answer == :landed(landed)
+      }
   }
 
   claim @next_gap >= max(old @next_gap, frame + 1)

@@ -13,6 +13,19 @@ pub spec fn landings(calls: [CallOf<Bus.write>]) -> [Landing] {
   earlier + [Landing { write: last.args.write, frame }]
 }
 
+// Counts the calls since the last write that was acknowledged in `frame`. For all that the answers
+// show, these may have gone into a later gap.
+pub spec fn unplaced(calls: [CallOf<Bus.write>], frame: Int) -> Int {
+  last = calls.last() else return 0
+  if last.result is some(:landed(landed)) and landed == frame { return 0 }
+  unplaced(calls[..calls.size - 1], frame) + 1
+}
+
+// Counts the writes that landed in a frame, in its gap or before it.
+pub spec fn writes_in(log: [Landing], frame: Int) -> Int {
+  log.count(landing => landing.frame == frame)
+}
+
 // Each of these four is a register's value at the end of a frame.
 
 pub spec fn exposure_by(log: [Landing], frame: Int) -> Int {

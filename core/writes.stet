@@ -53,7 +53,13 @@ pub fn send(edit history: History, target: Settings, frame: Frame, room: Room) -
     }
   }
 
-  claim Bus.write.calls.size <= room
+  claim Bus.write.calls.size <= room and result.writes == truth.unplaced(Bus.write.calls, frame)
+  claim if result.landed is not none { result.writes > 0 }
+  claim every other: Frame {
+    truth.writes_in(history.log, other)
+      <= truth.writes_in(old history.log, other)
+        + if other == frame { room } else if result.landed == other { 1 } else { 0 }
+  }
 
   var spilled = 0
   for sent in 0..room {
@@ -65,6 +71,11 @@ pub fn send(edit history: History, target: Settings, frame: Frame, room: Room) -
     }
 
     invariant Bus.write.calls.size == sent
+    invariant spilled == truth.unplaced(Bus.write.calls, frame) and 0 <= spilled <= sent
+    invariant every other: Frame {
+      truth.writes_in(history.log, other)
+        <= truth.writes_in(old history.log, other) + if other == frame { sent } else { 0 }
+    }
 
     write = next_write(history.latest(), target) else break
     spilled += 1
