@@ -8,6 +8,7 @@ pub module
 
 import ./core/history { History }
 import ./core/queue { Queue }
+import ./core/registers { PlannedFrame }
 import ./core/schedule
 import ./core/truth
 import ./core/writes { Spill }
@@ -24,7 +25,7 @@ pub unique type Driver {
   queue: Queue,
 
   // The gaps of earlier frames have been served, or are known to be over.
-  next_gap: Frame,
+  next_gap: PlannedFrame,
   spill: Spill,
 }
   // The claims below refer to these values, so no other method may change them.

@@ -122,7 +122,7 @@ pub fn History.record(edit self, write: Write, landed: Frame) {
 }
 
 // Returns what the registers held at the end of a frame, or none if that has been forgotten.
-fn History.at_end_of(self, frame: Int) -> Registers? {
+pub fn History.at_end_of(self, frame: Int) -> Registers? {
   claim if result is some(held) { agrees(held, @log, frame) }
   claim if frame >= max(@last_landing() - (depth - 1), -2) { result is not none }
 

@@ -3,7 +3,8 @@
 // A request waits, is booked for a frame, and then finishes or goes back to waiting. Requests are
 // booked in order, for later and later frames.
 
-import ../sensor { Frame, Label, Settings }
+import ../sensor { Label, Settings }
+import ./registers { PlannedFrame }
 
 // Requests are numbered from 0, in the order that they were submitted.
 pub type RequestId = Size
@@ -18,9 +19,9 @@ pub type Fault =
 pub type Outcome = captured(Label) | failed(Fault)
 
 pub data Report { request: RequestId, outcome: Outcome }
-pub data Booking { frame: Frame, settings: Settings }
+pub data Booking { frame: PlannedFrame, settings: Settings }
 
-type State = waiting | booked(Frame) | finished(Outcome)
+type State = waiting | booked(PlannedFrame) | finished(Outcome)
 data Request { settings: Settings, retries_left: Size, state: State }
 
 // The requests that haven't been reported. Those before `first_open` have finished, and the
@@ -106,7 +107,7 @@ pub fn Queue.next_waiting(self) -> Settings? { @requests.get(@first_waiting)?.se
 pub fn Queue.is_stalled(self) -> Bool { @first_open == @first_waiting < @requests.size }
 
 // Books the request that `next_waiting` gave.
-pub fn Queue.book(edit self, frame: Frame) {
+pub fn Queue.book(edit self, frame: PlannedFrame) {
   require @first_waiting < @requests.size
 
   @requests[@first_waiting].state = :booked(frame)

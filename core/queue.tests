@@ -1,3 +1,5 @@
+import ../sensor { Frame }
+
 const wanted = sensor.reset_settings
 
 fn good_label(frame: Frame) -> Label {

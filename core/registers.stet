@@ -6,28 +6,35 @@ import ./truth
 // The frames that the lens needs to cross its whole range.
 const longest_travel = 4
 
+// A request is booked at most this many frames ahead, which is when the lens has furthest to go.
+pub const longest_lead = longest_travel + 1
+
+// The driver looks ahead, so near the end of the stream it plans for frames that will never come.
+pub type PlannedFrame = Int where 0 <= it <= Size.largest() + longest_lead
+
 // The lens's latest move, which sets off as frame `start` begins.
-pub data Travel { from: Focus, to: Focus, start: Frame }
+pub data Travel { from: Focus, to: Focus, start: PlannedFrame }
 
 pub spec fn Travel.exact_position(self, frame: Int) -> Int {
   truth.toward(@from, @to, max(frame - @start, 0) * sensor.lens_speed)
 }
 
 // Returns where the lens is as a frame begins.
-fn Travel.position(self, frame: Frame) -> Focus {
+fn Travel.position(self, frame: Int) -> Focus {
+  require frame >= 0
   claim result == @exact_position(frame)
 
   reach = (frame - @start).clamp(0, longest_travel) * sensor.lens_speed
   Focus(Int(@to).clamp(Int(@from) - reach, Int(@from) + reach))
 }
 
-pub fn Travel.during(self, frame: Frame) -> Lens {
+pub fn Travel.during(self, frame: PlannedFrame) -> Lens {
   position = @position(frame)
   if position == @to { :settled(position) } else { :moving(position, @position(frame + 1)) }
 }
 
 // Returns the first frame that the lens is still for.
-pub fn Travel.first_settled_frame(self) -> Frame {
+pub fn Travel.first_settled_frame(self) -> Int {
   @start + (Int(@to) - Int(@from)).abs().ceil_div(sensor.lens_speed)
 }
 

@@ -6,6 +6,7 @@
 import ../sensor { Focus, Frame, Settings }
 import ./history { History }
 import ./queue { Booking, Queue }
+import ./registers { PlannedFrame, Registers }
 import ./writes { Room }
 
 // The longest exposure that doesn't stretch its frame.
@@ -16,20 +17,24 @@ const full_rate_exposure = sensor.shortest_frame - sensor.exposure_margin
 const image_deadline = history.depth - 3
 
 // Returns the first frame that can have any exposure and gain, with the lens settled at `focus`.
-fn first_free_frame(history: History, focus: Focus, now: Frame) -> Frame {
+fn first_free_frame(history: History, focus: Focus, now: Frame) -> PlannedFrame {
   max(now + 2, history.latest().lens.redirected(focus, now).first_settled_frame())
 }
 
 // Whether a frame has the given settings, or will if the writes from now on are punctual.
-fn is_reachable(history: History, frame: Frame, settings: Settings, now: Frame) -> Bool {
+fn is_reachable(history: History, frame: PlannedFrame, settings: Settings, now: Frame) -> Bool {
   if frame >= now + 2 {
     return frame >= first_free_frame(history, settings.focus, now)
   }
 
-  label = history.label(frame) else panic("a booking is given up before its frame is forgotten")
-  label.exposure == settings.exposure
-    and label.lens == :settled(settings.focus)
-    and (frame == now + 1 or label.gain == settings.gain)
+  one_before = held_at_end_of(history, frame - 1)
+  held_at_end_of(history, frame - 2).exposure == settings.exposure
+    and one_before.lens.during(frame) == :settled(settings.focus)
+    and (frame == now + 1 or one_before.gain == settings.gain)
+}
+
+fn held_at_end_of(history: History, frame: Int) -> Registers {
+  history.at_end_of(frame) else panic("a booking is given up before its frame is forgotten")
 }
 
 // Retries or fails each request whose frame can no longer be right. Doing that now, and not when
@@ -67,7 +72,7 @@ pub fn book(edit queue: Queue, history: History, now: Frame, room: Room) {
 }
 
 // Returns the first frame that a waiting request can have, or none if it's too soon to book it.
-fn earliest_frame(queue: Queue, history: History, settings: Settings, now: Frame) -> Frame? {
+fn earliest_frame(queue: Queue, history: History, settings: Settings, now: Frame) -> PlannedFrame? {
   if upcoming(queue, now) is some(last) {
     // The lens has to stay where it is until that picture has been taken.
     if last.frame > now + 1 or last.settings.focus != settings.focus { return none }
@@ -114,7 +119,7 @@ fn upcoming(queue: Queue, now: Frame) -> Booking? {
   if last.frame > now { last } else { none }
 }
 
-fn booked_for(queue: Queue, frame: Frame) -> Settings? {
+fn booked_for(queue: Queue, frame: PlannedFrame) -> Settings? {
   booking = try queue.last_booking(frame)
   if booking.frame == frame { booking.settings } else { none }
 }
