@@ -6,6 +6,9 @@
 
 pub module
 
+// It runs in the gap's interrupt. The handlers' claims say which of the explicit panics can happen.
+must only panic explicitly
+
 import ./core/history { History }
 import ./core/queue { Queue }
 import ./core/registers { PlannedFrame }
@@ -71,6 +74,8 @@ pub fn Driver.new() -> Driver {
 pub fn Driver.submit(edit self, settings: Settings, retries: Size = 2) -> RequestId {
   claim result == old @queue.submitted.size
     and @queue.submitted == old @queue.submitted + [settings]
+
+  claim never panics except [queue.out_of_request_numbers]
 
   @queue.submit(settings, retries)
 }
@@ -146,6 +151,7 @@ pub fn Driver.on_image(edit self, frame: Frame, is_intact: Bool = true) -> Label
       + if result is some(label) { [queue.Image { label, is_intact }] } else { [] }
 
   claim never allocates
+  claim never panics
   claim terminates
 
   @next_gap = max(@next_gap, frame)
@@ -169,6 +175,7 @@ pub fn Driver.next_report(edit self) -> Report? {
   }
 
   claim never allocates
+  claim never panics
 
   @queue.next_report()
 }

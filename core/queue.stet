@@ -37,9 +37,17 @@ pub type Queue {
   pub readonly submitted: ProofOnly<List<Settings>>,
   pub readonly received: ProofOnly<List<Image>>,
 } where first_open <= first_waiting <= requests.size
-  claim @submitted.size == @reported + @requests.size
+  claim @submitted.size == @reported + @requests.size <= Size.largest()
   claim every at in 0..@requests.size { @requests[at].settings == @submitted[@reported + at] }
   claim every at in 0..@first_open { @requests[at].state is :finished(_) }
+  claim every at in 0..@requests.size {
+    match @requests[at].state {
+      :waiting => at >= @first_waiting
+      :booked(_) => at < @first_waiting
+      :finished(_) => at != @first_open and at != @first_waiting
+    }
+  }
+
   claim every at in 0..@requests.size {
     if @requests[at].state is :finished(:captured(label)) {
       is_picture_for(label, @requests[at].settings, @received)
@@ -75,10 +83,14 @@ pub fn Queue.size(self) -> Size { @requests.size }
 pub fn Queue.submit(edit self, settings: Settings, retries: Size) -> RequestId {
   claim result == old @submitted.size and @submitted == old @submitted + [settings]
 
+  request = @reported + @requests.size
+  if request == Size.largest() { out_of_request_numbers() }
   @submitted = proof_only(@submitted + [settings])
   @requests.push_back(Request { settings, retries_left: retries, state: :waiting })
-  @reported + @requests.size - 1
+  request
 }
+
+pub fn out_of_request_numbers() -> never { panic("there have been 2^56 requests") }
 
 // Removes the oldest request and reports on it, if it has finished.
 pub fn Queue.next_report(edit self) -> Report? {
@@ -117,6 +129,8 @@ pub fn Queue.book(edit self, frame: PlannedFrame) {
 
 // Returns the booking of the request at a position, if it has one.
 pub fn Queue.booking(self, at: Size) -> Booking? {
+  claim if result is not none { @first_open <= at < @first_waiting }
+
   request = try @requests.get(at)
   :booked(frame) = request.state else return none
   Booking { frame, settings: request.settings }
@@ -162,10 +176,22 @@ fn fulfills(label: Label, settings: Settings) -> Bool {
 // bookings too, which doesn't use up their retries.
 pub fn Queue.spoil(edit self, at: Size, fault: Fault) {
   require @first_open <= at < @first_waiting
+  proved require @requests[at].state is :booked(_)
 
   if @requests[at].retries_left == 0 { return @finish(at, :failed(fault)) }
   @requests[at].retries_left -= 1
+  spec before = @requests.items()
   for later in at..@first_waiting {
+    invariant @requests.size == before.size
+    invariant every other in 0..before.size {
+      @requests[other]
+        == if at <= other < later and before[other].state is :booked(_) {
+          Request { ..before[other], state: :waiting }
+        } else {
+          before[other]
+        }
+    }
+
     if @requests[later].state is :booked(_) { @requests[later].state = :waiting }
   }
 
@@ -174,6 +200,7 @@ pub fn Queue.spoil(edit self, at: Size, fault: Fault) {
 
 fn Queue.finish(edit self, at: Size, outcome: Outcome) {
   require at < @first_waiting
+  proved require @requests[at].state is :booked(_)
   proved require if outcome is :captured(label) {
     is_picture_for(label, @requests[at].settings, @received)
   }

@@ -40,7 +40,9 @@ fn held_at_end_of(history: History, frame: Int) -> Registers {
 // Retries or fails each request whose frame can no longer be right. Doing that now, and not when
 // the image arrives, saves the frames in between.
 pub fn review(edit queue: Queue, history: History, now: Frame) {
+  proved require history.last_landing() <= now
   claim never allocates
+  claim never panics
 
   for at in queue.first_open..queue.first_waiting {
     booking = queue.booking(at) else continue
@@ -57,7 +59,9 @@ pub fn review(edit queue: Queue, history: History, now: Frame) {
 //
 // If the gap has too little room for a request, that waits for the next one and keeps its retries.
 pub fn book(edit queue: Queue, history: History, now: Frame, room: Room) {
+  proved require history.last_landing() <= now
   claim never allocates
+  claim never panics
 
   for _ in 0..2 {
     settings = queue.next_waiting() else return

@@ -41,6 +41,7 @@ fn next_write(now: Registers, target: Settings) -> Write? {
 // Brings the registers as near to `target` as the gap that ends `frame` allows, and records what
 // lands. A refused write is sent again while there's room. A late one means that the gap is over.
 pub fn send(edit history: History, target: Settings, frame: Frame, room: Room) -> Spill uses Bus {
+  proved require history.last_landing() <= frame
   claim history.log == old history.log + truth.landings(Bus.write.calls)
   claim history.last_landing() <= max(old history.last_landing(), result.landed else frame)
   claim if result.landed is some(landed) {
@@ -70,7 +71,7 @@ pub fn send(edit history: History, target: Settings, frame: Frame, room: Room) -
       }
     }
 
-    invariant Bus.write.calls.size == sent
+    invariant Bus.write.calls.size == sent and history.last_landing() <= frame
     invariant spilled == truth.unplaced(Bus.write.calls, frame) and 0 <= spilled <= sent
     invariant every other: Frame {
       truth.writes_in(history.log, other)
@@ -80,7 +81,7 @@ pub fn send(edit history: History, target: Settings, frame: Frame, room: Room) -
     write = next_write(history.latest(), target) else break
     spilled += 1
     :landed(landed) = Bus.write(write) else continue
-    if landed < frame { panic("the bus says that a write landed before it was sent") }
+    if landed < frame { bus_went_backward() }
     prove every label: Label {
       if label.frame <= frame and truth.is_true_label(label, history.log) {
         truth.is_true_label(label, history.log + [truth.Landing { write, frame: landed }])
@@ -98,3 +99,6 @@ pub fn send(edit history: History, target: Settings, frame: Frame, room: Room) -
 
   Spill { writes: spilled }
 }
+
+// No label could be trusted after this.
+pub fn bus_went_backward() -> never { panic("the bus says that a write landed before it was sent") }
