@@ -34,6 +34,7 @@ pub unique type Driver {
   // The claims below refer to these values, so no other method may change them.
   claim every pub method except [submit] { @queue.submitted == old @queue.submitted }
   claim every pub method except [next_report] { @queue.reported == old @queue.reported }
+  claim every pub method except [next_report] { @queue.last_picture == old @queue.last_picture }
   claim every pub method except [on_gap] { @history.log == old @history.log }
   claim every pub method except [on_gap] { @spill == old @spill }
   claim every pub method except [on_image] { @queue.received == old @queue.received }
@@ -60,7 +61,7 @@ pub unique type Driver {
     }
   }
 
-  claim @history.last_landing() <= @next_gap
+  claim @history.last_landing() <= @next_gap and @queue.last_picture <= @next_gap
 
 // Returns a driver for a sensor that has just been reset. Nothing else may write its registers.
 pub fn Driver.new() -> Driver {
@@ -172,6 +173,13 @@ pub fn Driver.next_report(edit self) -> Report? {
   claim if result is some(report) and report.outcome is :captured(label) {
     queue.is_picture_for(label, @queue.submitted[report.request], @queue.received)
       and truth.is_true_label(label, @history.log)
+  }
+
+  // Each picture is from a later frame than the one before, so no two requests share a frame.
+  claim if result is some(report) and report.outcome is :captured(label) {
+    label.frame > old @queue.last_picture and @queue.last_picture == label.frame
+  } else {
+    @queue.last_picture == old @queue.last_picture
   }
 
   claim never allocates

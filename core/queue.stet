@@ -21,21 +21,32 @@ pub type Outcome = captured(Label) | failed(Fault)
 pub data Report { request: RequestId, outcome: Outcome }
 pub data Booking { frame: PlannedFrame, settings: Settings }
 
-type State = waiting | booked(PlannedFrame) | finished(Outcome)
-data Request { settings: Settings, retries_left: Size, state: State }
+pub type State = waiting | booked(PlannedFrame) | finished(Outcome)
+pub data Request { settings: Settings, retries_left: Size, state: State }
+
+// The frame that a request is booked for, or that its picture was taken in.
+pub spec fn Request.frame(self) -> Int? {
+  match @state {
+    :booked(frame) => frame
+    :finished(:captured(label)) => label.frame
+    :waiting | :finished(:failed(_)) => none
+  }
+}
 
 // The requests that haven't been reported. Those before `first_open` have finished, and the
 // bookings are between there and `first_waiting`. A request can fail before an earlier one has
 // finished, so there may be finished ones anywhere.
 pub type Queue {
-  requests: Deque<Request>,
+  pub readonly requests: Deque<Request>,
   pub readonly reported: Size,
   pub readonly first_open: Size,
   pub readonly first_waiting: Size,
 
-  // Only proofs can see these two, which keep every request and every image.
+  // Only proofs can see these: every request, every image, and the frame of the last picture that
+  // was reported.
   pub readonly submitted: ProofOnly<List<Settings>>,
   pub readonly received: ProofOnly<List<Image>>,
+  pub readonly last_picture: ProofOnly<Int>,
 } where first_open <= first_waiting <= requests.size
   claim @submitted.size == @reported + @requests.size <= Size.largest()
   claim every at in 0..@requests.size { @requests[at].settings == @submitted[@reported + at] }
@@ -50,9 +61,27 @@ pub type Queue {
 
   claim every at in 0..@requests.size {
     if @requests[at].state is :finished(:captured(label)) {
-      is_picture_for(label, @requests[at].settings, @received)
+      at < @first_open and is_picture_for(label, @requests[at].settings, @received)
     }
   }
+
+  // Later requests have later frames.
+  claim every at in 0..@requests.size {
+    if @requests[at].frame() is some(frame) { frame > @last_picture }
+  }
+
+  claim every at in 0..@requests.size {
+    every earlier in 0..at {
+      if @requests[earlier].frame() is some(first) and @requests[at].frame() is some(second) {
+        first < second
+      }
+    }
+  }
+
+// Whether every picture so far, reported or not, was taken in this frame or before it.
+pub spec fn Queue.has_no_picture_after(self, frame: Int) -> Bool {
+  @last_picture <= frame and every image in @received { image.label.frame <= frame }
+}
 
 pub data Image { label: Label, is_intact: Bool }
 
@@ -67,6 +96,7 @@ pub spec fn is_picture_for(label: Label, wanted: Settings, received: [Image]) ->
 
 pub fn Queue.new() -> Queue {
   claim result.submitted == [] and result.received == [] and result.reported == 0
+  claim result.last_picture == -1
 
   Queue {
     requests: Deque(),
@@ -75,6 +105,7 @@ pub fn Queue.new() -> Queue {
     first_waiting: 0,
     submitted: proof_only([]),
     received: proof_only([]),
+    last_picture: proof_only(-1),
   }
 }
 
@@ -103,8 +134,15 @@ pub fn Queue.next_report(edit self) -> Report? {
       }
   }
 
+  claim if result is some(report) and report.outcome is :captured(label) {
+    label.frame > old @last_picture and @last_picture == label.frame
+  } else {
+    @last_picture == old @last_picture
+  }
+
   if @first_open == 0 { return none }
   :finished(outcome) = @requests[0].state else panic("requests before first_open have finished")
+  @last_picture = proof_only(@requests[0].frame() else @last_picture)
   @first_open -= 1
   @first_waiting -= 1
   @requests.pop_front()
@@ -121,6 +159,10 @@ pub fn Queue.is_stalled(self) -> Bool { @first_open == @first_waiting < @request
 // Books the request that `next_waiting` gave.
 pub fn Queue.book(edit self, frame: PlannedFrame) {
   require @first_waiting < @requests.size
+  proved require @has_no_picture_after(frame - 1)
+  proved require every at in 0..@requests.size {
+    if @requests[at].state is :booked(earlier) { earlier < frame }
+  }
 
   @requests[@first_waiting].state = :booked(frame)
   @first_waiting += 1
@@ -138,6 +180,16 @@ pub fn Queue.booking(self, at: Size) -> Booking? {
 
 // Returns the latest booking for a frame that isn't after `limit`.
 pub fn Queue.last_booking(self, limit: Int = Int.max_value()) -> Booking? {
+  claim if result is some(last) {
+    last.frame <= limit and any at in 0..@requests.size { @booking(at) == last }
+  }
+
+  claim every at in 0..@requests.size {
+    if @requests[at].state is :booked(frame) and frame <= limit {
+      result is some(last) and frame <= last.frame
+    }
+  }
+
   for at in reverse @first_open..@first_waiting {
     if @booking(at) is some(booking) and booking.frame <= limit { return booking }
   }
@@ -151,6 +203,8 @@ pub fn Queue.receive(edit self, label: Label, is_intact: Bool) {
 
   @received = proof_only(@received + [Image { label, is_intact }])
   for at in @first_open..@first_waiting {
+    invariant at <= @first_open or @first_waiting <= at
+
     booking = @booking(at) else continue
     if booking.frame > label.frame { return }
     if booking.frame < label.frame {
@@ -202,7 +256,9 @@ fn Queue.finish(edit self, at: Size, outcome: Outcome) {
   require at < @first_waiting
   proved require @requests[at].state is :booked(_)
   proved require if outcome is :captured(label) {
-    is_picture_for(label, @requests[at].settings, @received)
+    at == @first_open
+      and @requests[at].state == :booked(label.frame)
+      and is_picture_for(label, @requests[at].settings, @received)
   }
 
   @requests[at].state = :finished(outcome)

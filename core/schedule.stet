@@ -59,7 +59,7 @@ pub fn review(edit queue: Queue, history: History, now: Frame) {
 //
 // If the gap has too little room for a request, that waits for the next one and keeps its retries.
 pub fn book(edit queue: Queue, history: History, now: Frame, room: Room) {
-  proved require history.last_landing() <= now
+  proved require history.last_landing() <= now and queue.has_no_picture_after(now)
   claim never allocates
   claim never panics
 
