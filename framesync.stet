@@ -9,6 +9,7 @@ pub module
 // It runs in the gap's interrupt. The handlers' claims say which of the explicit panics can happen.
 must only panic explicitly
 
+import ./core/attempts
 import ./core/history { History }
 import ./core/queue { Queue }
 import ./core/registers { PlannedFrame }
@@ -61,6 +62,13 @@ pub unique type Driver {
     }
   }
 
+  // No request waits for an image that has already arrived, so none is called lost by mistake.
+  claim every request in @queue.requests.items() {
+    every image in @queue.received {
+      if request.state is :booked(frame) { image.label.frame < frame }
+    }
+  }
+
   claim @history.last_landing() <= @next_gap and @queue.last_picture <= @next_gap
 
 // Returns a driver for a sensor that has just been reset. Nothing else may write its registers.
@@ -76,13 +84,21 @@ pub fn Driver.submit(edit self, settings: Settings, retries: Size = 2) -> Reques
   claim result == old @queue.submitted.size
     and @queue.submitted == old @queue.submitted + [settings]
 
+  claim @queue.requests.items()
+    == old @queue.requests.items()
+      + [queue.Request { settings, retries_left: retries, state: :waiting }]
+
   claim never panics except [queue.out_of_request_numbers]
 
   @queue.submit(settings, retries)
 }
 
 // The number of requests that have been submitted and not yet reported.
-pub fn Driver.outstanding(self) -> Size { @queue.size() }
+pub fn Driver.outstanding(self) -> Size {
+  claim result == @queue.submitted.size - @queue.reported
+
+  @queue.size()
+}
 
 // Writes the registers for the coming frames. Call it as the gap at the end of `frame` opens.
 // A gap may be skipped, and one that's repeated or known to be over is ignored.
@@ -121,6 +137,19 @@ pub fn Driver.on_gap(edit self, frame: Frame) uses Bus {
   claim @next_gap == max(old @next_gap, frame + 1)
     or last Bus.write returned answer and answer == :landed(@next_gap)
 
+  // A request is only retried or failed for a real fault.
+  claim @queue.requests.size == old @queue.requests.size
+  claim every at, was in (old @queue.requests).items() {
+    now = @queue.requests[at]
+    if frame < old @next_gap {
+      now == was
+    } else {
+      fault = attempts.fault_at_gap(was, old @history.log, frame)
+      attempts.is_fair(was, now, fault)
+        and if now.state is :booked(due) { due > frame or (now == was and fault is none) }
+    }
+  }
+
   claim terminates
 
   if frame < @next_gap { return }
@@ -151,6 +180,18 @@ pub fn Driver.on_image(edit self, frame: Frame, is_intact: Bool = true) -> Label
     == old @queue.received
       + if result is some(label) { [queue.Image { label, is_intact }] } else { [] }
 
+  // A request is only retried or failed for a real fault.
+  claim @queue.requests.size == old @queue.requests.size
+  claim every at, was in (old @queue.requests).items() {
+    now = @queue.requests[at]
+    if result is some(label) {
+      attempts.is_fair(was, now, attempts.fault_in_image(was, label, is_intact))
+        and if now.state is :booked(_) { now == was }
+    } else {
+      now == was
+    }
+  }
+
   claim never allocates
   claim never panics
   claim terminates
@@ -167,6 +208,14 @@ pub fn Driver.next_report(edit self) -> Report? {
   claim @queue.reported == old @queue.reported + if result is none { 0 } else { 1 }
   claim if result is some(report) {
     report.request == old @queue.reported and report.request < @queue.submitted.size
+  }
+
+  // A report is ready as soon as the oldest request has finished, and says how it did.
+  spec requests = old @queue.requests.items()
+  claim if requests.first() is some(oldest) and oldest.state is :finished(outcome) {
+    result?.outcome == outcome and @queue.requests.items() == requests[1..]
+  } else {
+    result is none and @queue.requests.items() == requests
   }
 
   // A picture is an intact image that was really exposed with its request's settings.

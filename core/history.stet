@@ -49,7 +49,7 @@ spec fn covers(snapshots: [Snapshot; depth], newest: Int, slot: Int, frame: Int)
 }
 
 // Whether these are the registers that the datasheet gives for the end of a frame.
-spec fn agrees(held: Registers, log: [Landing], frame: Int) -> Bool {
+pub spec fn agrees(held: Registers, log: [Landing], frame: Int) -> Bool {
   held.exposure == truth.exposure_by(log, frame)
     and held.frame_length == truth.frame_length_by(log, frame)
     and held.gain == truth.gain_by(log, frame)
@@ -83,8 +83,15 @@ fn History.snapshot(self, age: Int) -> read Snapshot {
 // What the registers hold now.
 pub fn History.latest(self) -> Registers {
   claim result.exposure + sensor.exposure_margin <= result.frame_length
+  claim every frame: Int {
+    if frame >= @last_landing() { agrees(result, @log, frame) }
+  }
 
   prove covers(@snapshots, @newest, @newest, @last_landing())
+  prove every frame: Int {
+    if frame >= @last_landing() { covers(@snapshots, @newest, @newest, frame) }
+  }
+
   @snapshot(0).registers
 }
 

@@ -4,7 +4,9 @@
 // booked in order, for later and later frames.
 
 import ../sensor { Label, Settings }
+import ./attempts
 import ./registers { PlannedFrame }
+import ./truth
 
 // Requests are numbered from 0, in the order that they were submitted.
 pub type RequestId = Size
@@ -87,11 +89,7 @@ pub data Image { label: Label, is_intact: Bool }
 
 // Whether an intact image arrived with this label, and the label has the wanted settings.
 pub spec fn is_picture_for(label: Label, wanted: Settings, received: [Image]) -> Bool {
-  received.has(Image { label, is_intact: true })
-    and label.exposure == wanted.exposure
-    and label.gain == wanted.gain
-    and label.lens is :settled(position)
-    and position == wanted.focus
+  received.has(Image { label, is_intact: true }) and truth.has_settings(label, wanted)
 }
 
 pub fn Queue.new() -> Queue {
@@ -200,10 +198,22 @@ pub fn Queue.last_booking(self, limit: Int = Int.max_value()) -> Booking? {
 // Settles the bookings up to an image's frame. Images come in order, so earlier ones were lost.
 pub fn Queue.receive(edit self, label: Label, is_intact: Bool) {
   claim @received == old @received + [Image { label, is_intact }]
+  claim @requests.size == old @requests.size
+  claim every at, was in (old @requests).items() {
+    attempts.is_fair(was, @requests[at], attempts.fault_in_image(was, label, is_intact))
+      and if @requests[at].state is :booked(frame) { @requests[at] == was and frame > label.frame }
+  }
 
   @received = proof_only(@received + [Image { label, is_intact }])
   for at in @first_open..@first_waiting {
     invariant at <= @first_open or @first_waiting <= at
+    invariant @requests.size == old @requests.size and @first_waiting <= old @first_waiting
+    invariant every other, was in (old @requests).items() {
+      attempts.is_fair(was, @requests[other], attempts.fault_in_image(was, label, is_intact))
+        and if @requests[other].state is :booked(_) { @requests[other] == was }
+    }
+
+    invariant every other in 0..at { @requests[other].state is not :booked(_) }
 
     booking = @booking(at) else continue
     if booking.frame > label.frame { return }
@@ -231,6 +241,21 @@ fn fulfills(label: Label, settings: Settings) -> Bool {
 pub fn Queue.spoil(edit self, at: Size, fault: Fault) {
   require @first_open <= at < @first_waiting
   proved require @requests[at].state is :booked(_)
+  spec has_retry = old @requests[at].retries_left > 0
+  claim @requests.size == old @requests.size
+  claim @first_waiting == if has_retry { at } else { old @first_waiting }
+  claim every other, was in (old @requests).items() {
+    now = @requests[other]
+    if other == at and has_retry {
+      now.state == :waiting and now.retries_left == was.retries_left - 1
+    } else if other == at {
+      now.state == :finished(:failed(fault))
+    } else if other > at and has_retry and was.state is :booked(_) {
+      now == Request { ..was, state: :waiting }
+    } else {
+      now == was
+    }
+  }
 
   if @requests[at].retries_left == 0 { return @finish(at, :failed(fault)) }
   @requests[at].retries_left -= 1

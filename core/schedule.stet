@@ -4,9 +4,11 @@
 // the gain of one request, for frame now + 1, and the exposure of the next, for frame now + 2.
 
 import ../sensor { Focus, Frame, Settings }
+import ./attempts
 import ./history { History }
 import ./queue { Booking, Queue }
 import ./registers { PlannedFrame, Registers }
+import ./truth
 import ./writes { Room }
 
 // The longest exposure that doesn't stretch its frame.
@@ -18,11 +20,17 @@ const image_deadline = history.depth - 3
 
 // Returns the first frame that can have any exposure and gain, with the lens settled at `focus`.
 fn first_free_frame(history: History, focus: Focus, now: Frame) -> PlannedFrame {
+  proved require history.last_landing() <= now
+  claim now + 2 <= result <= now + 5
+
   max(now + 2, history.latest().lens.redirected(focus, now).first_settled_frame())
 }
 
 // Whether a frame has the given settings, or will if the writes from now on are punctual.
 fn is_reachable(history: History, frame: PlannedFrame, settings: Settings, now: Frame) -> Bool {
+  proved require history.last_landing() <= now
+  claim result == truth.can_have(frame, settings, history.log, now)
+
   if frame >= now + 2 {
     return frame >= first_free_frame(history, settings.focus, now)
   }
@@ -41,10 +49,26 @@ fn held_at_end_of(history: History, frame: Int) -> Registers {
 // the image arrives, saves the frames in between.
 pub fn review(edit queue: Queue, history: History, now: Frame) {
   proved require history.last_landing() <= now
+  claim queue.requests.size == old queue.requests.size
+  claim every at, was in (old queue.requests).items() {
+    fault = attempts.fault_at_gap(was, history.log, now)
+    attempts.is_fair(was, queue.requests[at], fault)
+      and if queue.requests[at].state is :booked(_) { queue.requests[at] == was and fault is none }
+  }
+
   claim never allocates
   claim never panics
 
   for at in queue.first_open..queue.first_waiting {
+    invariant queue.requests.size == old queue.requests.size
+    invariant every other, was in (old queue.requests).items() {
+      fault = attempts.fault_at_gap(was, history.log, now)
+      attempts.is_fair(was, queue.requests[other], fault)
+        and if queue.requests[other].state is :booked(_) {
+          queue.requests[other] == was and (other >= at or fault is none)
+        }
+    }
+
     booking = queue.booking(at) else continue
     if now >= booking.frame + image_deadline {
       queue.spoil(at, :lost)
@@ -60,10 +84,13 @@ pub fn review(edit queue: Queue, history: History, now: Frame) {
 // If the gap has too little room for a request, that waits for the next one and keeps its retries.
 pub fn book(edit queue: Queue, history: History, now: Frame, room: Room) {
   proved require history.last_landing() <= now and queue.has_no_picture_after(now)
+  claim has_only_booked(old queue, queue, now)
   claim never allocates
   claim never panics
 
   for _ in 0..2 {
+    invariant has_only_booked(old queue, queue, now)
+
     settings = queue.next_waiting() else return
     frame = earliest_frame(queue, history, settings, now) else return
     if room < sensor.writes_per_gap
@@ -75,8 +102,21 @@ pub fn book(edit queue: Queue, history: History, now: Frame, room: Room) {
   }
 }
 
+spec fn has_only_booked(before: Queue, after: Queue, now: Int) -> Bool {
+  after.requests.size == before.requests.size and every at, was in before.requests.items() {
+    request = after.requests[at]
+    request == was
+      or (was.state == :waiting
+        and request.retries_left == was.retries_left
+        and request.state is :booked(frame)
+        and now < frame <= now + 5)
+  }
+}
+
 // Returns the first frame that a waiting request can have, or none if it's too soon to book it.
 fn earliest_frame(queue: Queue, history: History, settings: Settings, now: Frame) -> PlannedFrame? {
+  proved require history.last_landing() <= now
+
   if upcoming(queue, now) is some(last) {
     // The lens has to stay where it is until that picture has been taken.
     if last.frame > now + 1 or last.settings.focus != settings.focus { return none }

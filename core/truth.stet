@@ -1,7 +1,7 @@
 // What the datasheet says a frame is exposed with, given every write that has landed since the
 // reset. The claims about labels are stated in these terms, and none of this is compiled.
 
-import ../sensor { Bus, Frame, Label, Write }
+import ../sensor { Bus, Frame, Label, Settings, Write }
 
 pub data Landing { write: Write, frame: Frame }
 
@@ -75,6 +75,27 @@ pub spec fn is_true_label(label: Label, log: [Landing]) -> Bool {
       :settled(position) => position == start and position == end
       :moving(from, to) => from == start and to == end and from != to
     }
+}
+
+pub spec fn has_settings(label: Label, wanted: Settings) -> Bool {
+  label.exposure == wanted.exposure
+    and label.gain == wanted.gain
+    and label.lens is :settled(position)
+    and position == wanted.focus
+}
+
+// Whether a frame can have these settings, as the gap of frame `now` opens. Whatever is too late to
+// write has to be right already, and the lens has to be able to get there in time.
+pub spec fn can_have(frame: Int, wanted: Settings, log: [Landing], now: Int) -> Bool {
+  if frame >= now + 2 {
+    return toward(lens_by(log, now), wanted.focus, (frame - now - 1) * sensor.lens_speed)
+      == wanted.focus
+  }
+
+  exposure_by(log, frame - 2) == wanted.exposure
+    and (frame == now + 1 or gain_by(log, frame - 1) == wanted.gain)
+    and lens_by(log, frame - 1) == wanted.focus
+    and lens_by(log, frame) == wanted.focus
 }
 
 // This is about every frame, past or future, whether or not anyone asks for its label.
