@@ -70,6 +70,14 @@ pub unique type Driver {
   }
 
   claim @history.last_landing() <= @next_gap and @queue.last_picture <= @next_gap
+  claim attempts.share_a_focus(@queue, @next_gap - 1)
+  claim every pub method except [on_gap, on_image] {
+    if (old self).is_on_track() { @is_on_track() }
+  }
+
+// Whether every booking will get its settings, if the gaps from here on are served punctually. Then
+// neither the next gap nor an image from before it can show a `missed_write`.
+spec fn Driver.is_on_track(self) -> Bool { attempts.are_on_track(@queue, @history.log, @next_gap) }
 
 // Returns a driver for a sensor that has just been reset. Nothing else may write its registers.
 pub fn Driver.new() -> Driver {
@@ -150,6 +158,19 @@ pub fn Driver.on_gap(edit self, frame: Frame) uses Bus {
     }
   }
 
+  // If the gap is whole and its writes are punctual, every booking is left on track, whatever went
+  // wrong before, and the frame that they set up is no longer than its exposure needs.
+  claim if frame >= old @next_gap and old @spill.writes == 0 and truth.were_punctual(frame) {
+    @is_on_track()
+      and @next_gap == frame + 1
+      and @spill.writes == 0
+      and truth.frame_length_by(@history.log, frame) == max(
+        truth.exposure_by(@history.log, frame) + sensor.exposure_margin,
+        sensor.shortest_frame,
+      )
+  }
+
+  claim if frame < old @next_gap { identical(self, old self) }
   claim terminates
 
   if frame < @next_gap { return }
@@ -159,7 +180,27 @@ pub fn Driver.on_gap(edit self, frame: Frame) uses Bus {
 
   // If a request is waiting for a whole gap, any write now could take room from the next one too.
   if @queue.is_stalled() { room = 0 }
-  @spill = writes.send(edit @history, schedule.target(@queue, @history, frame), frame, room)
+  target = schedule.target(@queue, @history, frame)
+  spec before = @history.log
+  @spill = writes.send(edit @history, target, frame, room)
+  prove if writes.needed(@history.latest(), target) == 0 and @spill.landed is none {
+    every request in @queue.requests.items() {
+      if request.state is :booked(due) {
+        truth.can_have(due, request.settings, @history.log, frame + 1)
+      }
+    }
+  } by {
+    prove every request in @queue.requests.items() {
+      if request.state is :booked(due) {
+        truth.can_have(due, request.settings, @history.log, frame + 1)
+      }
+    } by {
+      if request.state is :booked(due) {
+        attempts.stays_on_track(due, request.settings, target, before, @history.log, frame)
+      }
+    }
+  }
+
   @next_gap = @spill.landed else (frame + 1)
 }
 
@@ -189,6 +230,15 @@ pub fn Driver.on_image(edit self, frame: Frame, is_intact: Bool = true) -> Label
         and if now.state is :booked(_) { now == was }
     } else {
       now == was
+    }
+  }
+
+  // Unless it shows that a gap was skipped, an image finds every write in place.
+  claim if (old self).is_on_track() and frame <= old @next_gap {
+    @is_on_track() and every was in (old @queue.requests).items() {
+      if result is some(label) {
+        attempts.fault_in_image(was, label, is_intact) != :missed_write
+      }
     }
   }
 

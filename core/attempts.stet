@@ -1,8 +1,8 @@
 // When an attempt to take a picture is spoiled, and what that may cost its request. The claims
 // about retries and failures are stated in these terms, and none of this is compiled.
 
-import ../sensor { Label }
-import ./queue { Fault, Request }
+import ../sensor { Frame, Label, Settings }
+import ./queue { Fault, Queue, Request }
 import ./truth { Landing }
 
 // Whether one call treated a request fairly, given the fault that the call showed in its booking.
@@ -29,4 +29,44 @@ pub spec fn fault_at_gap(request: Request, log: [Landing], now: Int) -> Fault? {
   :booked(frame) = request.state else return none
   if now - frame > 12 { return :lost }
   if truth.can_have(frame, request.settings, log, now) { none } else { :missed_write }
+}
+
+// Whether every booking can still have its settings, as the gap of frame `now` opens.
+pub spec fn are_on_track(queue: Queue, log: [Landing], now: Int) -> Bool {
+  every request in queue.requests.items() {
+    if request.state is :booked(frame) { truth.can_have(frame, request.settings, log, now) }
+  }
+}
+
+// Whether the bookings after `now` agree on where the lens should be.
+pub spec fn share_a_focus(queue: Queue, now: Int) -> Bool {
+  every a in queue.requests.items() {
+    every b in queue.requests.items() {
+      if a.state is :booked(first) and b.state is :booked(second) and first > now and second > now {
+        a.settings.focus == b.settings.focus
+      }
+    }
+  }
+}
+
+// Whether a booking needs nothing more from the gap of frame `now` than these settings.
+pub spec fn is_served_by(target: Settings, frame: Int, wanted: Settings, now: Int) -> Bool {
+  (frame <= now or target.focus == wanted.focus)
+    and (frame != now + 1 or target.gain == wanted.gain)
+    and (frame != now + 2 or target.exposure == wanted.exposure)
+}
+
+pub proof fn stays_on_track(
+  frame: Int,
+  wanted: Settings,
+  target: Settings,
+  before: [Landing],
+  after: [Landing],
+  now: Frame,
+) {
+  require truth.can_have(frame, wanted, before, now), 0 <= frame <= Int.max_value()
+  require truth.same_before(before, after, now), is_served_by(target, frame, wanted, now)
+  require truth.exposure_by(after, now) == target.exposure, truth.gain_by(after, now) == target.gain
+  require truth.focus_by(after, now) == target.focus, truth.focus_by(after, now + 1) == target.focus
+  claim truth.can_have(frame, wanted, after, now + 1)
 }

@@ -100,6 +100,7 @@ pub fn History.record(edit self, write: Write, landed: Frame) {
   require landed >= @snapshot(0).frame
   proved require @latest().has_room_after(write)
   claim @log == old @log + [Landing { write, frame: landed }] and @last_landing() == landed
+  claim @latest() == (old self).latest().after(write, landed)
   claim never allocates
 
   held = @latest()

@@ -162,6 +162,12 @@ pub fn Queue.book(edit self, frame: PlannedFrame) {
     if @requests[at].state is :booked(earlier) { earlier < frame }
   }
 
+  claim @first_open == old @first_open and @first_waiting > old @first_waiting
+  claim @requests.items() == (old @requests).items().with_item_at(old @first_waiting, Request {
+    ..old @requests[@first_waiting],
+    state: :booked(frame),
+  })
+
   @requests[@first_waiting].state = :booked(frame)
   @first_waiting += 1
   while @requests.get(@first_waiting)?.state is some(:finished(_)) { @first_waiting += 1 }

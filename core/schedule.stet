@@ -84,12 +84,18 @@ pub fn review(edit queue: Queue, history: History, now: Frame) {
 // If the gap has too little room for a request, that waits for the next one and keeps its retries.
 pub fn book(edit queue: Queue, history: History, now: Frame, room: Room) {
   proved require history.last_landing() <= now and queue.has_no_picture_after(now)
+  proved require attempts.are_on_track(queue, history.log, now)
+    and attempts.share_a_focus(queue, now)
+  claim attempts.are_on_track(queue, history.log, now) and attempts.share_a_focus(queue, now)
   claim has_only_booked(old queue, queue, now)
+  claim if room == sensor.writes_per_gap { not queue.is_stalled() }
   claim never allocates
   claim never panics
 
-  for _ in 0..2 {
+  for booked in 0..2 {
     invariant has_only_booked(old queue, queue, now)
+    invariant attempts.are_on_track(queue, history.log, now) and attempts.share_a_focus(queue, now)
+    invariant booked == 0 or not queue.is_stalled()
 
     settings = queue.next_waiting() else return
     frame = earliest_frame(queue, history, settings, now) else return
@@ -116,6 +122,7 @@ spec fn has_only_booked(before: Queue, after: Queue, now: Int) -> Bool {
 // Returns the first frame that a waiting request can have, or none if it's too soon to book it.
 fn earliest_frame(queue: Queue, history: History, settings: Settings, now: Frame) -> PlannedFrame? {
   proved require history.last_landing() <= now
+  claim if result is some(frame) { truth.can_have(frame, settings, history.log, now) }
 
   if upcoming(queue, now) is some(last) {
     // The lens has to stay where it is until that picture has been taken.
@@ -146,6 +153,16 @@ fn urgent_writes(queue: Queue, history: History, added: Booking, now: Frame) -> 
 // That takes at most three writes. Gain only changes for a booking of the next frame, and then the
 // lens is already in place.
 pub fn target(queue: Queue, history: History, now: Frame) -> Settings {
+  proved require history.last_landing() <= now
+  proved require attempts.are_on_track(queue, history.log, now)
+    and attempts.share_a_focus(queue, now)
+  claim writes.needed(history.latest(), result) <= sensor.writes_per_gap
+  claim every request in queue.requests.items() {
+    if request.state is :booked(frame) {
+      attempts.is_served_by(result, frame, request.settings, now)
+    }
+  }
+
   claim never allocates
 
   held = history.latest()

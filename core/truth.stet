@@ -13,6 +13,11 @@ pub spec fn landings(calls: [CallOf<Bus.write>]) -> [Landing] {
   earlier + [Landing { write: last.args.write, frame }]
 }
 
+// Whether every write so far was acknowledged in `frame`.
+pub spec fn were_punctual(frame: Int) -> Bool {
+  every Bus.write(_) returned answer { answer is :landed(landed) and landed == frame }
+}
+
 // Counts the calls since the last write that was acknowledged in `frame`. For all that the answers
 // show, these may have gone into a later gap.
 pub spec fn unplaced(calls: [CallOf<Bus.write>], frame: Int) -> Int {
@@ -109,4 +114,35 @@ pub spec fn exposures_fit(log: [Landing]) -> Bool {
 pub proof fn label_is_final(label: Label, log: [Landing], later: Landing) {
   require is_true_label(label, log), later.frame >= label.frame
   claim is_true_label(label, log + [later])
+}
+
+// Whether two logs give the same frames, as far as a write that lands in `frame` can't reach.
+pub spec fn same_before(a: [Landing], b: [Landing], frame: Int) -> Bool {
+  every earlier: Int {
+    if earlier <= frame {
+      lens_by(a, earlier) == lens_by(b, earlier)
+        and if earlier < frame {
+          exposure_by(a, earlier) == exposure_by(b, earlier)
+            and gain_by(a, earlier) == gain_by(b, earlier)
+        }
+    }
+  }
+}
+
+pub proof fn past_is_final(log: [Landing], later: Landing) {
+  claim same_before(log, log + [later], later.frame)
+
+  prove every frame: Int {
+    if frame <= later.frame { lens_by(log, frame) == lens_by(log + [later], frame) }
+  } by {
+    lens_is_final(log, later, frame)
+  }
+}
+
+proof fn lens_is_final(log: [Landing], later: Landing, frame: Int) {
+  require frame <= later.frame
+  claim lens_by(log, frame) == lens_by(log + [later], frame)
+  decreases max(frame + 1, 0)
+
+  if frame >= 0 { lens_is_final(log, later, frame - 1) }
 }

@@ -38,6 +38,14 @@ fn next_write(now: Registers, target: Settings) -> Write? {
   none
 }
 
+// Counts the registers that differ from the target.
+pub spec fn needed(held: Registers, target: Settings) -> Int {
+  (if held.gain == target.gain { 0 } else { 1 })
+    + (if held.lens.to == target.focus { 0 } else { 1 })
+    + (if held.exposure == target.exposure { 0 } else { 1 })
+    + (if held.frame_length == frame_length_for(target.exposure) { 0 } else { 1 })
+}
+
 // Brings the registers as near to `target` as the gap that ends `frame` allows, and records what
 // lands. A refused write is sent again while there's room. A late one means that the gap is over.
 pub fn send(edit history: History, target: Settings, frame: Frame, room: Room) -> Spill uses Bus {
@@ -62,6 +70,12 @@ pub fn send(edit history: History, target: Settings, frame: Frame, room: Room) -
         + if other == frame { room } else if result.landed == other { 1 } else { 0 }
   }
 
+  claim truth.same_before(old history.log, history.log, frame)
+  claim if truth.were_punctual(frame) {
+    result == Spill {}
+      and needed(history.latest(), target) <= max(needed(old history.latest(), target) - room, 0)
+  }
+
   var spilled = 0
   for sent in 0..room {
     invariant history.log == old history.log + truth.landings(Bus.write.calls)
@@ -78,6 +92,12 @@ pub fn send(edit history: History, target: Settings, frame: Frame, room: Room) -
         <= truth.writes_in(old history.log, other) + if other == frame { sent } else { 0 }
     }
 
+    invariant truth.same_before(old history.log, history.log, frame)
+    invariant if truth.were_punctual(frame) {
+      spilled == 0
+        and needed(history.latest(), target) + sent <= needed(old history.latest(), target)
+    }
+
     write = next_write(history.latest(), target) else break
     spilled += 1
     :landed(landed) = Bus.write(write) else continue
@@ -92,6 +112,7 @@ pub fn send(edit history: History, target: Settings, frame: Frame, room: Room) -
       }
     }
 
+    proof truth.past_is_final(history.log, truth.Landing { write, frame: landed })
     history.record(write, landed)
     if landed > frame { return Spill { writes: spilled, landed } }
     spilled = 0
