@@ -75,6 +75,42 @@ pub unique type Driver {
     if (old self).is_on_track() { @is_on_track() }
   }
 
+  // Every request finishes. The oldest unfinished one has at most 20 gaps for each attempt, each
+  // gap that's served uses one up, and no call gives any back.
+  claim if @queue.requests.get(@queue.first_open) is some(oldest) {
+    1 <= @gaps_left() <= 20 * (oldest.retries_left + 1)
+  }
+
+  claim every pub method {
+    @finished() >= (old self).finished()
+      and if @finished() == (old self).finished() < old @queue.submitted.size {
+        @gaps_left() <= (old self).gaps_left()
+      }
+  }
+
+  claim every request in @queue.requests.items() {
+    if request.state is :booked(frame) { frame < @next_gap + registers.longest_lead }
+  }
+
+// How many requests have finished, up to the oldest that hasn't.
+spec fn Driver.finished(self) -> Int { @queue.reported + @queue.first_open }
+
+// A limit on the gaps that can be served before the oldest unfinished request finishes. An attempt
+// waits for at most one gap, is booked in the next for at most 5 frames on, and is given up 13
+// frames after that.
+spec fn Driver.gaps_left(self) -> Int {
+  oldest = @queue.requests.get(@queue.first_open) else return 0
+  this_attempt = if oldest.state is :booked(frame) {
+    max(frame + 13 - @next_gap, 0) + 1
+  } else if @spill.writes == 0 {
+    19
+  } else {
+    20
+  }
+
+  this_attempt + 20 * oldest.retries_left
+}
+
 // Whether every booking will get its settings, if the gaps from here on are served punctually. Then
 // neither the next gap nor an image from before it can show a `missed_write`.
 spec fn Driver.is_on_track(self) -> Bool { attempts.are_on_track(@queue, @history.log, @next_gap) }
@@ -82,7 +118,7 @@ spec fn Driver.is_on_track(self) -> Bool { attempts.are_on_track(@queue, @histor
 // Returns a driver for a sensor that has just been reset. Nothing else may write its registers.
 pub fn Driver.new() -> Driver {
   claim result.history.log == [] and result.queue.submitted == [] and result.queue.reported == 0
-  claim result.queue.received == [] and result.next_gap == 0
+  claim result.queue.received == [] and result.next_gap == 0 and result.spill == Spill {}
 
   Driver { history: History.new(), queue: Queue.new(), next_gap: 0, spill: Spill {} }
 }
@@ -168,6 +204,11 @@ pub fn Driver.on_gap(edit self, frame: Frame) uses Bus {
         truth.exposure_by(@history.log, frame) + sensor.exposure_margin,
         sensor.shortest_frame,
       )
+  }
+
+  // Each gap that's served brings the oldest unfinished request nearer to its end.
+  claim if frame >= old @next_gap and (old self).finished() < @queue.submitted.size {
+    @finished() > (old self).finished() or @gaps_left() < (old self).gaps_left()
   }
 
   claim if frame < old @next_gap { identical(self, old self) }

@@ -70,3 +70,10 @@ pub proof fn stays_on_track(
   require truth.focus_by(after, now) == target.focus, truth.focus_by(after, now + 1) == target.focus
   claim truth.can_have(frame, wanted, after, now + 1)
 }
+
+// Whether the oldest unfinished request has kept its booking, unless it finished or used a retry.
+pub spec fn oldest_keeps_its_place(before: Queue, after: Queue) -> Bool {
+  was = before.requests.get(before.first_open) else return true
+  now = after.requests.get(before.first_open) else return false
+  now == was or now.state is :finished(_) or now.retries_left < was.retries_left
+}

@@ -204,7 +204,7 @@ pub fn Queue.last_booking(self, limit: Int = Int.max_value()) -> Booking? {
 // Settles the bookings up to an image's frame. Images come in order, so earlier ones were lost.
 pub fn Queue.receive(edit self, label: Label, is_intact: Bool) {
   claim @received == old @received + [Image { label, is_intact }]
-  claim @requests.size == old @requests.size
+  claim @requests.size == old @requests.size and attempts.oldest_keeps_its_place(old self, self)
   claim every at, was in (old @requests).items() {
     attempts.is_fair(was, @requests[at], attempts.fault_in_image(was, label, is_intact))
       and if @requests[at].state is :booked(frame) { @requests[at] == was and frame > label.frame }
@@ -212,6 +212,7 @@ pub fn Queue.receive(edit self, label: Label, is_intact: Bool) {
 
   @received = proof_only(@received + [Image { label, is_intact }])
   for at in @first_open..@first_waiting {
+    invariant attempts.oldest_keeps_its_place(old self, self)
     invariant at <= @first_open or @first_waiting <= at
     invariant @requests.size == old @requests.size and @first_waiting <= old @first_waiting
     invariant every other, was in (old @requests).items() {

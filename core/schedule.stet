@@ -50,6 +50,7 @@ fn held_at_end_of(history: History, frame: Int) -> Registers {
 pub fn review(edit queue: Queue, history: History, now: Frame) {
   proved require history.last_landing() <= now
   claim queue.requests.size == old queue.requests.size
+  claim attempts.oldest_keeps_its_place(old queue, queue)
   claim every at, was in (old queue.requests).items() {
     fault = attempts.fault_at_gap(was, history.log, now)
     attempts.is_fair(was, queue.requests[at], fault)
@@ -61,6 +62,7 @@ pub fn review(edit queue: Queue, history: History, now: Frame) {
 
   for at in queue.first_open..queue.first_waiting {
     invariant queue.requests.size == old queue.requests.size
+    invariant attempts.oldest_keeps_its_place(old queue, queue)
     invariant every other, was in (old queue.requests).items() {
       fault = attempts.fault_at_gap(was, history.log, now)
       attempts.is_fair(was, queue.requests[other], fault)
