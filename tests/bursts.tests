@@ -55,3 +55,24 @@ test "every burst runs as fast as the sensor allows" (shots: List<(Settings, Boo
     expect image.frame_length == max(needed, 3333)
   }
 }
+
+type Pause = Int where 0 <= it <= 7
+
+// Each request has an exposure that isn't in place yet, so it needs at least two frames' notice.
+test "a request that comes while others are under way gets the earliest frame too" (
+  shots: List<(Pause, Settings, Bool)>,
+) {
+  var rig = Rig {}, frames = List<Size>(), next_gap = 0, focus: sensor.Focus = 0
+  for at, (pause, settings, keeps_focus) in shots {
+    for _ in 0..pause { rig.step() }
+    next_gap += pause
+    wanted = if keeps_focus { focus } else { settings.focus }
+    travel = (Int(wanted) - Int(focus)).abs().ceil_div(256)
+    frames.push(max(max(next_gap, frames.last() else 0) + 1 + travel, next_gap + 2))
+    focus = wanted
+    rig.submit([shot(sensor.Exposure(100 + at % 5 * 2000), settings.gain, focus)], retries: 0)
+  }
+
+  rig.finish()
+  expect rig.picture_frames() == frames
+}

@@ -55,3 +55,13 @@ test "an image that's repeated gets the same label, and finishes nothing" {
   for frame in [1, 0] { expect rig.driver.on_image(frame) == rig.truth[frame] }
   expect rig.driver.next_report() is none
 }
+
+// A request for the reset settings gets frames 1, 3 and 5 for its three attempts.
+test "a request has two retries unless it says otherwise" {
+  damaged_attempts = each(2, 3)
+  var rig = Rig { damaged: Set.of(List.filled_by(damaged_attempts, i => 1 + 2 * i)) }
+  _ = rig.driver.submit(shot(1000, 16))
+  rig.requests.push(shot(1000, 16))
+  rig.finish()
+  expect rig.picture_frames() == if damaged_attempts == 2 { [5] } else { [] }
+}
