@@ -6,7 +6,8 @@
 
 pub module
 
-// It runs in the gap's interrupt. The handlers' claims say which of the explicit panics can happen.
+// The driver runs in the gap's interrupt. Its claims, and proved.stet, limit the explicit panics
+// too.
 must only panic explicitly
 
 import ./core/attempts
@@ -77,7 +78,7 @@ pub unique type Driver {
 
   // Every request finishes. The oldest unfinished one has at most 20 gaps for each attempt, each
   // gap that's served uses one up, and no call gives any back.
-  claim if @queue.requests.get(@queue.first_open) is some(oldest) {
+  claim if @queue.requests.items().get(@queue.first_open) is some(oldest) {
     1 <= @gaps_left() <= 20 * (oldest.retries_left + 1)
   }
 
@@ -99,7 +100,7 @@ spec fn Driver.finished(self) -> Int { @queue.reported + @queue.first_open }
 // waits for at most one gap, is booked in the next for at most 5 frames on, and is given up 13
 // frames after that.
 spec fn Driver.gaps_left(self) -> Int {
-  oldest = @queue.requests.get(@queue.first_open) else return 0
+  oldest = @queue.requests.items().get(@queue.first_open) else return 0
   this_attempt = if oldest.state is :booked(frame) {
     max(frame + 13 - @next_gap, 0) + 1
   } else if @spill.writes == 0 {
@@ -165,9 +166,7 @@ pub fn Driver.on_gap(edit self, frame: Frame) uses Bus {
     old @spill.writes + Bus.write.calls.size <= sensor.writes_per_gap
   }
 
-  claim if frame < old @next_gap {
-    @spill == old @spill
-  } else {
+  claim if frame >= old @next_gap {
     @spill.writes == truth.unplaced(Bus.write.calls, frame)
       and if @spill.landed is some(landed) {
         last Bus.write returned answer and answer == :landed(landed)
@@ -175,7 +174,7 @@ pub fn Driver.on_gap(edit self, frame: Frame) uses Bus {
   }
 
   claim @next_gap >= max(old @next_gap, frame + 1)
-    and if frame < old @next_gap { Bus.write never called }
+    and if frame < old @next_gap { Bus.write never called and identical(self, old self) }
 
   // The driver never takes the sensor to be further on than it has been told.
   claim @next_gap == max(old @next_gap, frame + 1)
@@ -185,10 +184,8 @@ pub fn Driver.on_gap(edit self, frame: Frame) uses Bus {
   claim @queue.requests.size == old @queue.requests.size
   claim every at, was in (old @queue.requests).items() {
     now = @queue.requests[at]
-    if frame < old @next_gap {
-      now == was
-    } else {
-      fault = attempts.fault_at_gap(was, old @history.log, frame)
+    fault = attempts.fault_at_gap(was, old @history.log, frame)
+    if frame >= old @next_gap {
       attempts.is_fair(was, now, fault)
         and if now.state is :booked(due) { due > frame or (now == was and fault is none) }
     }
@@ -211,7 +208,6 @@ pub fn Driver.on_gap(edit self, frame: Frame) uses Bus {
     @finished() > (old self).finished() or @gaps_left() < (old self).gaps_left()
   }
 
-  claim if frame < old @next_gap { identical(self, old self) }
   claim terminates
 
   if frame < @next_gap { return }
@@ -224,24 +220,7 @@ pub fn Driver.on_gap(edit self, frame: Frame) uses Bus {
   target = schedule.target(@queue, @history, frame)
   spec before = @history.log
   @spill = writes.send(edit @history, target, frame, room)
-  prove if writes.needed(@history.latest(), target) == 0 and @spill.landed is none {
-    every request in @queue.requests.items() {
-      if request.state is :booked(due) {
-        truth.can_have(due, request.settings, @history.log, frame + 1)
-      }
-    }
-  } by {
-    prove every request in @queue.requests.items() {
-      if request.state is :booked(due) {
-        truth.can_have(due, request.settings, @history.log, frame + 1)
-      }
-    } by {
-      if request.state is :booked(due) {
-        attempts.stays_on_track(due, request.settings, target, before, @history.log, frame)
-      }
-    }
-  }
-
+  proof attempts.gap_keeps_on_track(@queue, target, before, @history.log, frame)
   @next_gap = @spill.landed else (frame + 1)
 }
 

@@ -3,6 +3,7 @@
 
 import ../sensor { Frame, Label, Settings }
 import ./queue { Fault, Queue, Request }
+import ./registers { PlannedFrame }
 import ./truth { Landing }
 
 // Whether one call treated a request fairly, given the fault that the call showed in its booking.
@@ -56,24 +57,56 @@ pub spec fn is_served_by(target: Settings, frame: Int, wanted: Settings, now: In
     and (frame != now + 2 or target.exposure == wanted.exposure)
 }
 
-pub proof fn stays_on_track(
-  frame: Int,
+// Bookings that were on track as a gap opened still are after it, if the target's writes all
+// landed.
+pub proof fn gap_keeps_on_track(
+  queue: Queue,
+  target: Settings,
+  before: [Landing],
+  after: [Landing],
+  now: Frame,
+) {
+  require are_on_track(queue, before, now), truth.same_before(before, after, now)
+  require every request in queue.requests.items() {
+    if request.state is :booked(frame) { is_served_by(target, frame, request.settings, now) }
+  }
+
+  claim if has_landed(target, after, now) { are_on_track(queue, after, now + 1) }
+
+  prove every request in queue.requests.items() {
+    if request.state is :booked(frame) and has_landed(target, after, now) {
+      truth.can_have(frame, request.settings, after, now + 1)
+    }
+  } by {
+    if request.state is :booked(frame) {
+      stays_on_track(frame, request.settings, target, before, after, now)
+    }
+  }
+}
+
+spec fn has_landed(target: Settings, log: [Landing], now: Int) -> Bool {
+  truth.exposure_by(log, now) == target.exposure
+    and truth.gain_by(log, now) == target.gain
+    and truth.focus_by(log, now) == target.focus
+    and truth.focus_by(log, now + 1) == target.focus
+}
+
+proof fn stays_on_track(
+  frame: PlannedFrame,
   wanted: Settings,
   target: Settings,
   before: [Landing],
   after: [Landing],
   now: Frame,
 ) {
-  require truth.can_have(frame, wanted, before, now), 0 <= frame <= Int.max_value()
-  require truth.same_before(before, after, now), is_served_by(target, frame, wanted, now)
-  require truth.exposure_by(after, now) == target.exposure, truth.gain_by(after, now) == target.gain
-  require truth.focus_by(after, now) == target.focus, truth.focus_by(after, now + 1) == target.focus
+  require truth.can_have(frame, wanted, before, now), truth.same_before(before, after, now)
+  require is_served_by(target, frame, wanted, now), has_landed(target, after, now)
   claim truth.can_have(frame, wanted, after, now + 1)
 }
 
 // Whether the oldest unfinished request has kept its booking, unless it finished or used a retry.
 pub spec fn oldest_keeps_its_place(before: Queue, after: Queue) -> Bool {
-  was = before.requests.get(before.first_open) else return true
-  now = after.requests.get(before.first_open) else return false
+  was = before.requests.items().get(before.first_open) else return true
+  now = after.requests.items().get(before.first_open) else return false
   now == was or now.state is :finished(_) or now.retries_left < was.retries_left
 }

@@ -89,8 +89,8 @@ pub spec fn has_settings(label: Label, wanted: Settings) -> Bool {
     and position == wanted.focus
 }
 
-// Whether a frame can have these settings, as the gap of frame `now` opens. Whatever is too late to
-// write has to be right already, and the lens has to be able to get there in time.
+// Whether a frame can have these settings, as the gap of frame `now` opens. For a later frame, the
+// lens has to be able to get there in time. For the next frame, only the gain may still be wrong.
 pub spec fn can_have(frame: Int, wanted: Settings, log: [Landing], now: Int) -> Bool {
   if frame >= now + 2 {
     return toward(lens_by(log, now), wanted.focus, (frame - now - 1) * sensor.lens_speed)
