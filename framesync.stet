@@ -96,20 +96,10 @@ pub unique type Driver {
 // How many requests have finished, up to the oldest that hasn't.
 spec fn Driver.finished(self) -> Int { @queue.reported + @queue.first_open }
 
-// A limit on the gaps that can be served before the oldest unfinished request finishes. An attempt
-// waits for at most one gap, is booked in the next for at most 5 frames on, and is given up 13
-// frames after that.
+// A limit on the gaps that can be served before the oldest unfinished request finishes.
 spec fn Driver.gaps_left(self) -> Int {
   oldest = @queue.requests.items().get(@queue.first_open) else return 0
-  this_attempt = if oldest.state is :booked(frame) {
-    max(frame + 13 - @next_gap, 0) + 1
-  } else if @spill.writes == 0 {
-    19
-  } else {
-    20
-  }
-
-  this_attempt + 20 * oldest.retries_left
+  attempts.gaps_left(oldest, @next_gap, @spill.writes == 0)
 }
 
 // Whether every booking will get its settings, if the gaps from here on are served punctually. Then
@@ -214,6 +204,13 @@ pub fn Driver.on_gap(edit self, frame: Frame) uses Bus {
   var room = @spill.room_in(frame)
   schedule.review(edit @queue, @history, frame)
   schedule.book(edit @queue, @history, frame, room)
+
+  // A request that's still waiting now will have a whole gap next.
+  spec oldest = @queue.first_open
+  prove if oldest == old @queue.first_open and oldest < @queue.requests.size {
+    @queue.is_stalled() == (@queue.requests[oldest].state == :waiting)
+      and attempts.gaps_left(@queue.requests[oldest], frame + 1, true) < (old self).gaps_left()
+  }
 
   // If a request is waiting for a whole gap, any write now could take room from the next one too.
   if @queue.is_stalled() { room = 0 }

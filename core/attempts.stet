@@ -104,9 +104,25 @@ proof fn stays_on_track(
   claim truth.can_have(frame, wanted, after, now + 1)
 }
 
+// A limit on the gaps that a request needs, once it's the oldest unfinished one. An attempt waits
+// for at most one gap, is booked in the next for at most 5 frames on, and is given up 13 after
+// that.
+pub spec fn gaps_left(request: Request, next_gap: Int, is_gap_whole: Bool) -> Int {
+  this_attempt = if request.state is :booked(frame) {
+    max(frame + 13 - next_gap, 0) + 1
+  } else if is_gap_whole {
+    19
+  } else {
+    20
+  }
+
+  this_attempt + 20 * request.retries_left
+}
+
 // Whether the oldest unfinished request has kept its booking, unless it finished or used a retry.
 pub spec fn oldest_keeps_its_place(before: Queue, after: Queue) -> Bool {
+  if after.first_open != before.first_open { return after.first_open > before.first_open }
   was = before.requests.items().get(before.first_open) else return true
   now = after.requests.items().get(before.first_open) else return false
-  now == was or now.state is :finished(_) or now.retries_left < was.retries_left
+  now == was or (now.state == :waiting and now.retries_left < was.retries_left)
 }

@@ -223,6 +223,9 @@ pub fn Queue.receive(edit self, label: Label, is_intact: Bool) {
     invariant every other in 0..at { @requests[other].state is not :booked(_) }
 
     booking = @booking(at) else continue
+
+    // This step keeps the proof quick.
+    prove at == @first_open and @requests[at] == (old @requests)[at]
     if booking.frame > label.frame { return }
     if booking.frame < label.frame {
       @spoil(at, :lost)
@@ -250,6 +253,8 @@ pub fn Queue.spoil(edit self, at: Size, fault: Fault) {
   proved require @requests[at].state is :booked(_)
   spec has_retry = old @requests[at].retries_left > 0
   claim @requests.size == old @requests.size
+  claim @first_open >= old @first_open
+    and (has_retry or at > old @first_open) == (@first_open == old @first_open)
   claim @first_waiting == if has_retry { at } else { old @first_waiting }
   claim every other, was in (old @requests).items() {
     now = @requests[other]
@@ -292,6 +297,11 @@ fn Queue.finish(edit self, at: Size, outcome: Outcome) {
       and @requests[at].state == :booked(label.frame)
       and is_picture_for(label, @requests[at].settings, @received)
   }
+
+  claim if at == old @first_open { @first_open > at } else { @first_open == old @first_open }
+  claim @first_waiting == old @first_waiting
+  claim @requests.items() == (old @requests).items()
+    .with_item_at(at, Request { ..old @requests[at], state: :finished(outcome) })
 
   @requests[at].state = :finished(outcome)
   while @first_open < @first_waiting and @requests[@first_open].state is :finished(_) {

@@ -111,14 +111,16 @@ pub fn book(edit queue: Queue, history: History, now: Frame, room: Room) {
 }
 
 spec fn has_only_booked(before: Queue, after: Queue, now: Int) -> Bool {
-  after.requests.size == before.requests.size and every at, was in before.requests.items() {
-    request = after.requests[at]
-    request == was
-      or (was.state == :waiting
-        and request.retries_left == was.retries_left
-        and request.state is :booked(frame)
-        and now < frame <= now + 5)
-  }
+  after.first_open == before.first_open
+    and after.requests.size == before.requests.size
+    and every at, was in before.requests.items() {
+      request = after.requests[at]
+      request == was
+        or (was.state == :waiting
+          and request.retries_left == was.retries_left
+          and request.state is :booked(frame)
+          and now < frame <= now + 5)
+    }
 }
 
 // Returns the first frame that a waiting request can have, or none if it's too soon to book it.
