@@ -14,9 +14,10 @@ SPEC.md invents the sensor and gives no datasheet, so sensor.stet has one. These
 1. A picture's label gives exactly the settings that exposed it, even after a late write.
 2. No exposure is longer than its frame.
 3. I hear about each of my requests exactly once, in the order that I made them.
-4. A picture that I'm given for a request has that request's settings. If its frame was spoiled, the request is retried or I'm told that it failed.
-5. The driver never sends more writes than fit in the gap.
+4. A picture that I'm given for a request has that request's settings, and is from a later frame than the picture before it. If its frame was spoiled, the request is retried, or once its retries are spent I'm told that it failed, and truly why.
+5. The driver never sends more writes than fit in the gap, counting those that spilled into it from an earlier one.
 6. When nothing goes wrong, a burst takes one picture in every frame, except while the lens travels, and no frame is longer than its picture needs.
+7. No gap or image stops the driver, unless the bus says that a write landed before the gap that it was sent for.
 
 ## Other rules that a user would notice
 - A frame that no request has booked runs at the full rate. It keeps the last gain and focus, and the last exposure, cut to 3,325 lines if that was longer.
@@ -28,4 +29,5 @@ SPEC.md invents the sensor and gives no datasheet, so sensor.stet has one. These
 - A picture is good if its exposure, gain and focus are right, even if a late write left its frame longer than it had to be.
 - A frame in which the lens moved is labeled with the lens's positions at its start and its end.
 - A gap that's repeated, or that a late write or an image shows to be over, is ignored.
+- A request that comes too near the last frame, 2^56, is booked for a frame that never comes, and isn't reported.
 - There's no limit on waiting requests, and a request can't be canceled.
