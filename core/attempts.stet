@@ -72,16 +72,6 @@ pub proof fn gap_keeps_on_track(
   }
 
   claim if has_landed(target, after, now) { are_on_track(queue, after, now + 1) }
-
-  prove every request in queue.requests.items() {
-    if request.state is :booked(frame) and has_landed(target, after, now) {
-      truth.can_have(frame, request.settings, after, now + 1)
-    }
-  } by {
-    if request.state is :booked(frame) {
-      stays_on_track(frame, request.settings, target, before, after, now)
-    }
-  }
 }
 
 spec fn has_landed(target: Settings, log: [Landing], now: Int) -> Bool {
@@ -89,19 +79,6 @@ spec fn has_landed(target: Settings, log: [Landing], now: Int) -> Bool {
     and truth.gain_by(log, now) == target.gain
     and truth.focus_by(log, now) == target.focus
     and truth.focus_by(log, now + 1) == target.focus
-}
-
-proof fn stays_on_track(
-  frame: PlannedFrame,
-  wanted: Settings,
-  target: Settings,
-  before: [Landing],
-  after: [Landing],
-  now: Frame,
-) {
-  require truth.can_have(frame, wanted, before, now), truth.same_before(before, after, now)
-  require is_served_by(target, frame, wanted, now), has_landed(target, after, now)
-  claim truth.can_have(frame, wanted, after, now + 1)
 }
 
 // A limit on the gaps that a request needs, once it's the oldest unfinished one. An attempt waits

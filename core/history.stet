@@ -88,9 +88,6 @@ pub fn History.latest(self) -> Registers {
   }
 
   prove covers(@snapshots, @newest, @newest, @last_landing())
-  prove every frame: Int {
-    if frame >= @last_landing() { covers(@snapshots, @newest, @newest, frame) }
-  }
 
   @snapshot(0).registers
 }

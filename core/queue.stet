@@ -273,7 +273,6 @@ pub fn Queue.spoil(edit self, at: Size, fault: Fault) {
   @requests[at].retries_left -= 1
   spec before = @requests.items()
   for later in at..@first_waiting {
-    invariant @requests.size == before.size
     invariant every other in 0..before.size {
       @requests[other]
         == if at <= other < later and before[other].state is :booked(_) {

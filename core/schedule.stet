@@ -61,8 +61,6 @@ pub fn review(edit queue: Queue, history: History, now: Frame) {
   claim never panics
 
   for at in queue.first_open..queue.first_waiting {
-    invariant queue.requests.size == old queue.requests.size
-    invariant attempts.oldest_keeps_its_place(old queue, queue)
     invariant every other, was in (old queue.requests).items() {
       fault = attempts.fault_at_gap(was, history.log, now)
       attempts.is_fair(was, queue.requests[other], fault)

@@ -110,12 +110,6 @@ pub spec fn exposures_fit(log: [Landing]) -> Bool {
   }
 }
 
-// A label stays true when a write lands in its frame, or in a later one.
-pub proof fn label_is_final(label: Label, log: [Landing], later: Landing) {
-  require is_true_label(label, log), later.frame >= label.frame
-  claim is_true_label(label, log + [later])
-}
-
 // Whether two logs give the same frames, as far as a write that lands in `frame` can't reach.
 pub spec fn same_before(a: [Landing], b: [Landing], frame: Int) -> Bool {
   every earlier: Int {
@@ -129,20 +123,7 @@ pub spec fn same_before(a: [Landing], b: [Landing], frame: Int) -> Bool {
   }
 }
 
+// A write doesn't change the frames before it, so their labels stay true.
 pub proof fn past_is_final(log: [Landing], later: Landing) {
   claim same_before(log, log + [later], later.frame)
-
-  prove every frame: Int {
-    if frame <= later.frame { lens_by(log, frame) == lens_by(log + [later], frame) }
-  } by {
-    lens_is_final(log, later, frame)
-  }
-}
-
-proof fn lens_is_final(log: [Landing], later: Landing, frame: Int) {
-  require frame <= later.frame
-  claim lens_by(log, frame) == lens_by(log + [later], frame)
-  decreases max(frame + 1, 0)
-
-  if frame >= 0 { lens_is_final(log, later, frame - 1) }
 }

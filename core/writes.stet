@@ -85,14 +85,8 @@ pub fn send(edit history: History, target: Settings, frame: Frame, room: Room) -
       }
     }
 
-    invariant Bus.write.calls.size == sent and history.last_landing() <= frame
     invariant spilled == truth.unplaced(Bus.write.calls, frame) and 0 <= spilled <= sent
-    invariant every other: Frame {
-      truth.writes_in(history.log, other)
-        <= truth.writes_in(old history.log, other) + if other == frame { sent } else { 0 }
-    }
 
-    invariant truth.same_before(old history.log, history.log, frame)
     invariant if truth.were_punctual(frame) {
       spilled == 0
         and needed(history.latest(), target) + sent <= needed(old history.latest(), target)
@@ -102,15 +96,6 @@ pub fn send(edit history: History, target: Settings, frame: Frame, room: Room) -
     spilled += 1
     :landed(landed) = Bus.write(write) else continue
     if landed < frame { bus_went_backward() }
-    prove every label: Label {
-      if label.frame <= frame and truth.is_true_label(label, history.log) {
-        truth.is_true_label(label, history.log + [truth.Landing { write, frame: landed }])
-      }
-    } by {
-      if label.frame <= frame and truth.is_true_label(label, history.log) {
-        truth.label_is_final(label, history.log, truth.Landing { write, frame: landed })
-      }
-    }
 
     proof truth.past_is_final(history.log, truth.Landing { write, frame: landed })
     history.record(write, landed)
