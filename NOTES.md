@@ -18,6 +18,7 @@ SPEC.md invents the sensor and gives no datasheet, so sensor.stet has one. These
 5. The driver never sends more writes than fit in the gap, counting those that spilled into it from an earlier one.
 6. When nothing goes wrong, a burst takes one picture in every frame, except while the lens travels, and no frame is longer than its picture needs.
 7. No gap or image stops the driver, unless the bus says that a write landed before the gap that it was sent for.
+8. A gap or an image takes no longer to handle because requests have built up.
 
 ## Other rules that a user would notice
 - A frame that no request has booked runs at the full rate. It keeps the last gain and focus, and the last exposure, cut to 3,325 lines if that was longer.
@@ -30,4 +31,5 @@ SPEC.md invents the sensor and gives no datasheet, so sensor.stet has one. These
 - A frame in which the lens moved is labeled with the lens's positions at its start and its end.
 - A gap that's repeated, or that a late write or an image shows to be over, is ignored.
 - A request that comes too near the last frame, 2^56, is booked for a frame that never comes, and isn't reported.
+- At most 36 requests are under way, counting from the oldest unfinished one, and including those that have failed. Later ones wait, which doesn't use up a retry.
 - There's no limit on waiting requests, and a request can't be canceled.

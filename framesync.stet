@@ -27,7 +27,7 @@ pub type Fault = queue.Fault
 
 // A limit on a handler's work, in turns of a loop, however many requests there are. What matters is
 // that it's fixed, and a usual call takes far fewer.
-const interrupt_steps = 5000
+const interrupt_steps = 6000
 
 // It's unique because a copy would miss the writes that the original made, and give false labels.
 pub unique type Driver {

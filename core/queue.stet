@@ -11,6 +11,11 @@ import ./truth
 // Requests are numbered from 0, in the order that they were submitted.
 pub type RequestId = Size
 
+// How many requests may be under way, from the oldest unfinished one on. The handlers visit them
+// all, including those that have failed and can't be reported yet, so this limits their work.
+// It's two bookings for each of the 18 gaps that one can last, so it's only reached after a retry.
+const window = 36
+
 // Why a frame was no good for the request that it was booked for.
 pub type Fault =
   | missed_write  // A write was late or refused, or its gap wasn't served.
@@ -65,6 +70,12 @@ pub type Queue {
     if @requests[at].state is :finished(:captured(label)) {
       at < @first_open and is_picture_for(label, @requests[at].settings, @received)
     }
+  }
+
+  // Nothing past the window has been started.
+  claim @first_waiting <= @first_open + window
+  claim every at in 0..@requests.size {
+    if at >= @first_open + window { @requests[at].state == :waiting }
   }
 
   // Later requests have later frames.
@@ -148,8 +159,11 @@ pub fn Queue.next_report(edit self) -> Report? {
   Report { request: @reported - 1, outcome }
 }
 
-// Returns the settings of the request that's to be booked next.
-pub fn Queue.next_waiting(self) -> Settings? { @requests.get(@first_waiting)?.settings }
+// Returns the settings of the request that's to be booked next, if there's one in the window.
+pub fn Queue.next_waiting(self) -> Settings? {
+  if @first_waiting - @first_open >= window { return none }
+  @requests.get(@first_waiting)?.settings
+}
 
 // Whether the oldest unfinished request is waiting, in which case nothing is booked.
 pub fn Queue.is_stalled(self) -> Bool { @first_open == @first_waiting < @requests.size }
@@ -157,6 +171,7 @@ pub fn Queue.is_stalled(self) -> Bool { @first_open == @first_waiting < @request
 // Books the request that `next_waiting` gave.
 pub fn Queue.book(edit self, frame: PlannedFrame) {
   require @first_waiting < @requests.size
+  proved require @first_waiting < @first_open + window
   proved require @has_no_picture_after(frame - 1)
   proved require every at in 0..@requests.size {
     if @requests[at].state is :booked(earlier) { earlier < frame }
