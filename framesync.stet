@@ -47,6 +47,9 @@ pub unique type Driver {
   claim every pub method except [on_image] { @queue.received == old @queue.received }
   claim every pub method except [on_gap, on_image] { @next_gap == old @next_gap }
 
+  // A write that went around `on_gap` wouldn't be in the log, and would make labels false.
+  claim every pub method except [on_gap] { Bus.write never called }
+
   // No exposure is longer than its frame.
   claim truth.exposures_fit(@history.log)
 
@@ -129,6 +132,7 @@ pub fn Driver.submit(edit self, settings: Settings, retries: Size = 2) -> Reques
       + [queue.Request { settings, retries_left: retries, state: :waiting }]
 
   claim never panics except [queue.out_of_request_numbers]
+  claim before queue.out_of_request_numbers() { old @queue.submitted.size == Size.largest() }
 
   @queue.submit(settings, retries)
 }
