@@ -78,6 +78,11 @@ pub unique type Driver {
     }
   }
 
+  // Nor does one wait for an image that couldn't be labeled if it came.
+  claim every request in @queue.requests.items() {
+    if request.state is :booked(frame) { frame >= @history.first_remembered() }
+  }
+
   claim @history.last_landing() <= @next_gap and @queue.last_picture <= @next_gap
   claim attempts.share_a_focus(@queue, @next_gap - 1)
   claim every pub method except [on_gap, on_image] {
@@ -236,12 +241,16 @@ pub fn Driver.on_gap(edit self, frame: Frame) uses Bus {
 // Call it for each image, in order. An image that's skipped counts as lost. `is_intact` is false if
 // the image was damaged on its way from the sensor.
 pub fn Driver.on_image(edit self, frame: Frame, is_intact: Bool = true) -> Label? {
-  // A label is true, and any recent frame gets one.
+  // A label is true, and any frame that's recent or that a request is waiting for gets one.
   claim if result is some(label) {
     label.frame == frame and truth.is_true_label(label, @history.log)
   }
 
   claim if frame >= old @next_gap - 13 { result is not none }
+  claim every was in (old @queue.requests).items() {
+    if was.state is :booked(due) and due == frame { result is not none }
+  }
+
   claim @next_gap == max(old @next_gap, frame)
   claim @queue.received
     == old @queue.received

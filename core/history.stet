@@ -61,6 +61,11 @@ pub spec fn agrees(held: Registers, log: [Landing], frame: Int) -> Bool {
 // The latest frame that a write has landed in, or less than 0 if none has.
 pub spec fn History.last_landing(self) -> Int { @snapshots[@newest].frame }
 
+// Every frame from this one on can be labeled. A label looks two frames back.
+pub spec fn History.first_remembered(self) -> Int {
+  @snapshots[if @newest == depth - 1 { 0 } else { @newest + 1 }].frame + 2
+}
+
 pub fn History.new() -> History {
   claim result.log == [] and result.last_landing() < 0
 
@@ -98,6 +103,9 @@ pub fn History.record(edit self, write: Write, landed: Frame) {
   proved require @latest().has_room_after(write)
   claim @log == old @log + [Landing { write, frame: landed }] and @last_landing() == landed
   claim @latest() == (old self).latest().after(write, landed)
+
+  // However late a write is, it pushes out only one snapshot.
+  claim @first_remembered() <= max((old self).last_landing() - (depth - 4), 0)
   claim never allocates
 
   held = @latest()
@@ -130,6 +138,7 @@ pub fn History.record(edit self, write: Write, landed: Frame) {
 pub fn History.at_end_of(self, frame: Int) -> Registers? {
   claim if result is some(held) { agrees(held, @log, frame) }
   claim if frame >= max(@last_landing() - (depth - 1), -2) { result is not none }
+  claim if frame >= @first_remembered() - 2 { result is not none }
 
   for age in 0..depth {
     snapshot = @snapshot(age)
@@ -144,6 +153,7 @@ pub fn History.at_end_of(self, frame: Int) -> Registers? {
 pub fn History.label(self, frame: Frame) -> Label? {
   claim if result is some(label) { label.frame == frame and truth.is_true_label(label, @log) }
   claim if frame >= @last_landing() - (depth - 3) { result is not none }
+  claim if frame >= @first_remembered() { result is not none }
 
   two_before = try @at_end_of(frame - 2)
   one_before = try @at_end_of(frame - 1)

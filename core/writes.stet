@@ -52,6 +52,7 @@ pub fn send(edit history: History, target: Settings, frame: Frame, room: Room) -
   proved require history.last_landing() <= frame
   claim history.log == old history.log + truth.landings(Bus.write.calls)
   claim history.last_landing() <= max(old history.last_landing(), result.landed else frame)
+  claim history.first_remembered() <= max(frame - 12, 0)
   claim if result.landed is some(landed) {
     landed > frame and last Bus.write returned answer and answer == :landed(landed)
   }

@@ -47,6 +47,17 @@ test "images that are later than that are given up" {
   expect long_burst(each(13, 14, 30)).outcomes == List.filled(60, Outcome.failed(:lost))
 }
 
+// Every gap has had a write, so the history is full when the late one lands.
+test "an image that's just in time is kept, however late the last write was" {
+  var rig = Rig { image_lag: 12 }
+  rig.submit(List.filled_by(60, i => shot(Exposure(100 + i), Gain(17 + i))), retries: 0)
+  for _ in 0..30 { rig.step() }
+  expect rig.picture_frames().last() == 17
+  rig.chip.deliver_next([:on_time, :late(each(1, 2, 200))])
+  rig.step()
+  expect rig.picture_frames().has(18)
+}
+
 test "an image that's repeated gets the same label, and finishes nothing" {
   var rig = Rig {}
   rig.submit([shot(1000, 16), shot(1000, 16)])
