@@ -3,11 +3,12 @@
 ## Open questions
 SPEC.md invents the sensor and gives no datasheet, so sensor.stet has one. These parts of it matter most.
 
-- **How does the driver learn that a write was late?** The sensor acknowledges each write with the number of the frame that it landed in, and a write that isn't acknowledged has changed nothing. On a bus that can lose the acknowledgment of a write that did land, exact labels would need a read-back.
+- **How does the driver learn that a write was late?** The sensor acknowledges each write with the number of the frame that it landed in, and a write that isn't acknowledged has changed nothing. On a bus that can lose the acknowledgment of a write that did land, `Bus` has no true answer to give. If it says `refused` to every try, labels are false until that register is next written, and a wrong picture can be reported as good. The alternative is a third answer, `unknown`, with a read-back or no labels until the register is known again.
 - **How late does the frame length take effect?** Two frames, like exposure. The order of writes that keeps an exposure inside its frame depends on the two delays being equal.
 - **How long does the lens take to settle?** It travels up to 256 steps in a frame, whatever that frame's length, so a move takes one to four frames.
 - **How short is the gap?** It fits three writes.
-- **Which gap did a late or refused write go into?** An acknowledgment names a frame, and not a part of it, so a late write counts against the gap of the frame that it landed in. A refusal names no frame, so one that no acknowledgment follows counts against the next gap that's served. That isn't enough for an owner who passes a backlog of old gaps while every write is refused, and nothing would be, unless refusals named their frame too.
+- **Which gap did a late or refused write go into?** An acknowledgment names a frame, and not a part of it, so a late write counts against the gap of the frame that it landed in. A refusal names no frame, so one that no acknowledgment follows counts against the next gap that's served. That leaves two holes, which cost time but never a label. If an owner passes a backlog of old gaps, two or three refusals are enough to overfill a gap. And a write that's held up past its gap and then refused is sent again at once, outside the gap. The alternative is for `refused` to name its frame, which would close both, and spare the next gap. Every provider would have to change, and would need a frame count that doesn't depend on the sensor's answer.
+- **Can a damaged image have a wrong frame number?** The driver takes every number to be true, even if the image isn't intact. One that's too high makes it ignore all gaps up to that frame, so nothing is written or reported until then. The alternative is to ignore a damaged image that's ahead of the gaps, whose request would then be called `lost` and not `damaged`.
 - **Does "in order" cover the pictures, or only the reports?** Both. So a retry also retakes the later requests that were under way, which costs a few frames.
 
 ## Rules that must always hold
@@ -15,15 +16,15 @@ SPEC.md invents the sensor and gives no datasheet, so sensor.stet has one. These
 2. No exposure is longer than its frame.
 3. I hear about each of my requests exactly once, in the order that I made them.
 4. A picture that I'm given for a request has that request's settings, and is from a later frame than the picture before it. If its frame was spoiled, the request is retried, or once its retries are spent I'm told that it failed, and truly why.
-5. The driver never sends more writes than fit in the gap, counting those that spilled into it from an earlier one.
+5. The driver never sends more writes than fit in the gap, counting those that spilled into it from an earlier one, provided that I pass only the newest gap.
 6. When nothing goes wrong, a burst takes one picture in every frame, except while the lens travels, and no frame is longer than its picture needs.
-7. No gap or image stops the driver, unless the bus says that a write landed before the gap that it was sent for.
+7. No gap or image with a true frame number stops the driver, unless the bus says that a write landed before the gap that it was sent for.
 8. A gap or an image takes no longer to handle because requests have built up.
 
 ## Other rules that a user would notice
 - A frame that no request has booked runs at the full rate. It keeps the last gain and focus, and the last exposure, cut to 3,325 lines if that was longer.
-- A refused write is sent again in the same gap while there's room. After a late write, nothing more is sent until the next gap.
-- A request whose writes don't fit in what's left of a gap waits for the next one, which doesn't use up a retry.
+- A refused write is sent again in the same gap while there's room. After a write that lands late, nothing more is sent until the next gap.
+- A request whose first writes don't fit in what's left of a gap waits for the next one, which doesn't use up a retry. One that was booked in an earlier gap can't wait, so its frame is spoiled.
 - A request that's retaken only because an earlier one was retried doesn't use up a retry. A request that fails doesn't disturb the later ones.
 - A failure gives the reason for its last attempt: `missed_write`, `damaged` or `lost`.
 - An image counts as lost when a later one arrives first, or when it hasn't arrived by the gap 13 frames after its own.

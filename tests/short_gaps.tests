@@ -1,6 +1,6 @@
 // Gaps that have less than their whole room, because writes from the gap before may be in them.
 
-import ../sensor { Settings }
+import ../sensor { Bus, Settings }
 import ../simulator { Delivery }
 import ./rig { Rig, shot }
 
@@ -54,4 +54,36 @@ fn any_shot() -> Settings {
 
 test "a short gap never spoils a request that hadn't been booked before it" {
   expect frames_with(each(0..=2), [any_shot(), any_shot()]).size == 2
+}
+
+// The second request is booked in gap 2 for frame 5. Its focus lands, and the refused writes only
+// put frame 4 back to the full rate. Gap 3 then has room for its frame length but not its exposure.
+test "a short gap can spoil a request that was booked before it" {
+  var rig = Rig {}
+  rig.submit([shot(9000, 16), shot(20_000, 16, 400)], retries: 0)
+  for _ in 0..2 { rig.step() }
+  rig.chip.deliver_next([:on_time, :refused, :refused])
+  rig.finish()
+  expect rig.picture_frames() == [2]
+  expect rig.outcomes[1] == :failed(:missed_write)
+}
+
+// The README tells an owner to pass only the newest gap, and NOTES.md has the open question.
+test "old gaps with three refusals overfill a gap, which falsifies no label and loses no request" {
+  var rig = Rig {}
+  rig.submit([shot(9000, 32), shot(100, 64), shot(20_000, 16, 400)])
+  for _ in 0..3 { _ = rig.chip.run_to_gap() }
+  rig.chip.deliver_next([:refused, :refused, :refused])
+  with Bus = edit rig.chip {
+    for frame in 0..3 { rig.driver.on_gap(frame) }
+  }
+
+  for _ in 0..20 {
+    frame = rig.chip.run_to_gap()
+    with Bus = edit rig.chip { rig.driver.on_gap(frame) }
+    rig.hand_over_images()
+  }
+
+  expect rig.chip.overruns == 1
+  expect rig.picture_frames().size == 3
 }
