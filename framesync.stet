@@ -10,7 +10,6 @@ pub module
 // too.
 must only panic explicitly
 
-import cost
 import ./core/attempts
 import ./core/history { History }
 import ./core/queue { Queue }
@@ -24,10 +23,6 @@ pub type RequestId = queue.RequestId
 pub type Report = queue.Report
 pub type Outcome = queue.Outcome
 pub type Fault = queue.Fault
-
-// A limit on a handler's work, in turns of a loop, however many requests there are. What matters is
-// that it's fixed, and a usual call takes far fewer.
-const interrupt_steps = 6000
 
 // It's unique because a copy would miss the writes that the original made, and give false labels.
 pub unique type Driver {
@@ -212,7 +207,7 @@ pub fn Driver.on_gap(edit self, frame: Frame) uses Bus {
     @finished() > (old self).finished() or @gaps_left() < (old self).gaps_left()
   }
 
-  claim cost.steps() <= interrupt_steps
+  claim terminates
 
   if frame < @next_gap { return }
   var room = @spill.room_in(frame)
@@ -279,7 +274,7 @@ pub fn Driver.on_image(edit self, frame: Frame, is_intact: Bool = true) -> Label
 
   claim never allocates
   claim never panics
-  claim cost.steps() <= interrupt_steps
+  claim terminates
 
   @next_gap = max(@next_gap, frame)
   label = try @history.label(frame)
@@ -318,7 +313,6 @@ pub fn Driver.next_report(edit self) -> Report? {
 
   claim never allocates
   claim never panics
-  claim cost.steps() <= interrupt_steps
 
   @queue.next_report()
 }

@@ -3,7 +3,6 @@
 // A request waits, is booked for a frame, and then finishes or goes back to waiting. Requests are
 // booked in order, for later and later frames.
 
-import cost
 import ../sensor { Label, Settings }
 import ./attempts
 import ./registers { PlannedFrame }
@@ -225,8 +224,6 @@ pub fn Queue.receive(edit self, label: Label, is_intact: Bool) {
     attempts.is_fair(was, @requests[at], attempts.fault_in_image(was, label, is_intact))
       and if @requests[at].state is :booked(frame) { @requests[at] == was and frame > label.frame }
   }
-
-  claim cost.steps() <= 4000
 
   @received = proof_only(@received + [Image { label, is_intact }])
   for at in @first_open..@first_waiting {

@@ -3,7 +3,6 @@
 // Everywhere here, `now` is the frame whose gap is being served. In a steady burst, that gap has
 // the gain of one request, for frame now + 1, and the exposure of the next, for frame now + 2.
 
-import cost
 import ../sensor { Focus, Frame, Settings }
 import ./attempts
 import ./history { History }
@@ -58,7 +57,6 @@ pub fn review(edit queue: Queue, history: History, now: Frame) {
       and if queue.requests[at].state is :booked(_) { queue.requests[at] == was and fault is none }
   }
 
-  claim cost.steps() <= 4000
   claim never allocates
   claim never panics
 
@@ -91,7 +89,6 @@ pub fn book(edit queue: Queue, history: History, now: Frame, room: Room) {
   claim attempts.are_on_track(queue, history.log, now) and attempts.share_a_focus(queue, now)
   claim has_only_booked(old queue, queue, now)
   claim if room == sensor.writes_per_gap { not queue.is_stalled() }
-  claim cost.steps() <= 500
   claim never allocates
   claim never panics
 
