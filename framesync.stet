@@ -246,7 +246,12 @@ pub fn Driver.on_image(edit self, frame: Frame, is_intact: Bool = true) -> Label
     if was.state is :booked(due) and due == frame { result is not none }
   }
 
-  claim @next_gap == max(old @next_gap, frame)
+  // Only an intact image can show that a gap is over, so no damaged one gets a gap ignored.
+  claim @next_gap == if is_intact { max(old @next_gap, frame) } else { old @next_gap }
+
+  // A damaged image that's above the current frame might as well not have been passed.
+  claim if not is_intact and frame > old @next_gap { result is none and identical(self, old self) }
+
   claim @queue.received
     == old @queue.received
       + if result is some(label) { [queue.Image { label, is_intact }] } else { [] }

@@ -2,7 +2,7 @@
 // each report as they come.
 
 import random
-import ../sensor { Settings }
+import ../sensor { Frame, Settings }
 import ../simulator { Delivery }
 import ./rig { Rig, shot }
 
@@ -12,12 +12,16 @@ const exposures: [u16] = [1000, 3326, 65_527]
 const gains: [u16] = [16, 17, 256]
 const focuses: [u16] = [0, 256, 1023]
 
+// A bit of a frame's number.
+type Bit = Int where 0 <= it < 56
+
 type Trouble =
   | bad_write(Delivery)
   | skip_gap
   | stale_gap
   | stale_then_fresh_gap
   | damage_image
+  | flip_bit_in_number(Bit)
   | lose_image
 
 type Step =
@@ -54,6 +58,10 @@ fn Rig.perform(edit self, step: Step, retries: Size) {
       @serve(next)
     }
     :trouble(:damage_image) => @damaged.add(@images_handled)
+    :trouble(:flip_bit_in_number(bit)) => {
+      @damaged.add(@images_handled)
+      @wrong_numbers[@images_handled] = @images_handled ^ (1 << bit)
+    }
     :trouble(:lose_image) => @lost.add(@images_handled)
   }
 }
@@ -79,6 +87,25 @@ test "one fault costs a request at most one retry" (steps: List<Step>, lag: Lag)
   expect rig.picture_frames().size == rig.requests.size
 }
 
+// After each step, one of two rigs gets an extra image, some way above the current frame.
+test "a damaged image that's ignored changes no write, label or report" (
+  steps: List<(Step, Frame)>,
+  lag: Lag,
+  retries: Choice,
+) {
+  var rig = Rig { image_lag: lag }
+  for (step, distance) in steps {
+    rig.perform(step, retries)
+    rig.pass_image(min(rig.current_frame + 1 + distance, Size.largest()), is_intact: false)
+  }
+
+  rig.finish()
+  plain = play(steps.map(((step, _)) => step), lag, retries)
+  expect rig.writes == plain.writes
+  expect rig.labels == plain.labels
+  expect rig.outcomes == plain.outcomes
+}
+
 // Generated lists are short, so these runs are for the states that take a while to reach.
 test "a long, busy run keeps every rule" (seed: u64, lag: Lag, retries: Choice) {
   var rng = random.new(seed), steps = List<Step>()
@@ -90,6 +117,8 @@ test "a long, busy run keeps every rule" (seed: u64, lag: Lag, retries: Choice) 
     :stale_gap,
     :stale_then_fresh_gap,
     :damage_image,
+    :flip_bit_in_number(rng.below(5)),
+    :flip_bit_in_number(rng.below(56)),
     :lose_image,
   ]
   for _ in 0..150 {

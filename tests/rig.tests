@@ -2,7 +2,7 @@
 // what the sensor really did, so every test that uses it checks them too.
 
 import framesync { Driver, Outcome }
-import ../sensor { Bus, Exposure, Focus, Frame, Gain, Label, Settings }
+import ../sensor { Bus, Exposure, Focus, Frame, Gain, Label, Settings, Write }
 import ../simulator { Sensor }
 
 pub data Rig {
@@ -19,6 +19,16 @@ pub data Rig {
   lost: Set<Frame> = Set(),
   damaged: Set<Frame> = Set(),
   images_handled: Size = 0,
+
+  // The numbers that damaged images arrive with, where those aren't their own.
+  wrong_numbers: Map<Frame, Frame> = Map(),
+
+  // The README's current frame, worked out from what the driver has been told.
+  current_frame: Frame = 0,
+
+  // Each write with the gap that it was sent for, and each label that was given out.
+  writes: List<(Frame, Write)> = [],
+  labels: List<Label> = [],
 }
 
 pub fn shot(exposure: Exposure, gain: Gain, focus: Focus = 0) -> Settings {
@@ -39,7 +49,16 @@ pub fn Rig.step(edit self) {
 }
 
 pub fn Rig.serve(edit self, frame: Frame) {
-  with Bus = edit @chip { @driver.on_gap(frame) }
+  @current_frame = max(@current_frame, frame + 1)
+  with Bus = edit @chip {
+    earlier = Bus.write.calls.size
+    @driver.on_gap(frame)
+    for call in Bus.write.calls[earlier..] {
+      @writes.push((frame, call.args.write))
+      if call.result is :landed(landed) { @current_frame = max(@current_frame, landed) }
+    }
+  }
+
   expect @chip.overruns == 0
   @collect_reports()
 }
@@ -50,13 +69,26 @@ pub fn Rig.hand_over_images(edit self) {
     frame = @images_handled
     @images_handled += 1
     if @lost.has(frame) { continue }
-    label = @driver.on_image(frame, not @damaged.has(frame))
-
-    // A label is never wrong, and is only missing for an image that's very late.
-    expect label == @truth[frame] or (label is none and @truth.size - frame > 13)
+    @pass_image(@wrong_numbers.get(frame) else frame, not @damaged.has(frame))
   }
 
   @collect_reports()
+}
+
+pub fn Rig.pass_image(edit self, frame: Frame, is_intact: Bool) {
+  if is_intact { @current_frame = max(@current_frame, frame) }
+  label = @driver.on_image(frame, is_intact)
+  if label is some(given) { @labels.push(given) }
+
+  if frame > @current_frame {
+    expect label is none
+  } else if frame < @truth.size {
+    // A label is never wrong, and is only missing for an image that's very late.
+    expect label == @truth[frame] or (label is none and @truth.size - frame > 13)
+  } else {
+    // Only a wrong number can name the current frame before that has ended.
+    expect label?.frame == frame
+  }
 }
 
 fn Rig.collect_reports(edit self) {
