@@ -8,18 +8,19 @@ SPEC.md invents the sensor and gives no datasheet, so sensor.stet has one. These
 - **How long does the lens take to settle?** It travels up to 256 steps in a frame, whatever that frame's length, so a move takes one to four frames.
 - **How short is the gap?** It fits three writes.
 - **Which gap did a late or refused write go into?** An acknowledgment names a frame, and not a part of it, so a late write counts against the gap of the frame that it landed in. A refusal names no frame, so one that no acknowledgment follows counts against the next gap that's served. That leaves two holes, which cost time but never a label. If an owner passes a backlog of old gaps, two or three refusals are enough to overfill a gap. And a write that's held up past its gap and then refused is sent again at once, outside the gap. The alternative is for `refused` to name its frame, which would close both, and spare the next gap. Every provider would have to change, and would need a frame count that doesn't depend on the sensor's answer.
-- **Can a damaged image have a wrong frame number?** The driver takes every number to be true, even if the image isn't intact. One that's too high makes it ignore all gaps up to that frame, so nothing is written or reported until then. The alternative is to ignore a damaged image that's ahead of the gaps, whose request would then be called `lost` and not `damaged`.
 - **Does "in order" cover the pictures, or only the reports?** Both. So a retry also retakes the later requests that were under way, which costs a few frames.
 
 ## Rules that must always hold
 1. A picture's label gives exactly the settings that exposed it, even after a late write.
 2. No exposure is longer than its frame.
 3. I hear about each of my requests exactly once, in the order that I made them.
-4. A picture that I'm given for a request has that request's settings, and is from a later frame than the picture before it. If its frame was spoiled, the request is retried, or once its retries are spent I'm told that it failed, and truly why.
+4. A picture that I'm given for a request has that request's settings, and is from a later frame than the picture before it. If its frame was spoiled, the request is retried, or once its retries are spent I'm told that it failed, and truly why. A damaged image that's ignored counts as `lost`.
 5. The driver never sends more writes than fit in the gap, counting those that spilled into it from an earlier one, provided that I pass only the newest gap.
 6. When nothing goes wrong, a burst takes one picture in every frame, except while the lens travels, and no frame is longer than its picture needs.
 7. No gap or image with a true frame number stops the driver, unless the bus says that a write landed before the gap that it was sent for.
 8. A gap or an image takes no longer to handle because requests have built up.
+9. No damaged image, whatever its number, makes the driver ignore a gap that it would otherwise have served.
+10. A damaged image that's ignored changes no later write, label or report.
 
 ## Other rules that a user would notice
 - A frame that no request has booked runs at the full rate. It keeps the last gain and focus, and the last exposure, cut to 3,325 lines if that was longer.
@@ -30,7 +31,7 @@ SPEC.md invents the sensor and gives no datasheet, so sensor.stet has one. These
 - An image counts as lost when a later one arrives first, or when it hasn't arrived by the gap 13 frames after its own.
 - A picture is good if its exposure, gain and focus are right, even if a late write left its frame longer than it had to be.
 - A frame in which the lens moved is labeled with the lens's positions at its start and its end.
-- A gap that's repeated, or that a late write or an image shows to be over, is ignored.
+- A gap that's repeated, or that a late write or an intact image shows to be over, is ignored.
 - A request that comes too near the last frame, 2^56, is booked for a frame that never comes, and isn't reported.
 - At most 36 requests are under way, counting from the oldest unfinished one, and including those that have failed. Later ones wait, which doesn't use up a retry.
 - There's no limit on waiting requests, and a request can't be canceled.

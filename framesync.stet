@@ -29,7 +29,7 @@ pub unique type Driver {
   history: History,
   queue: Queue,
 
-  // The gaps of earlier frames have been served, or are known to be over.
+  // The current frame. The gaps of earlier frames have been served, or are known to be over.
   next_gap: PlannedFrame,
   spill: Spill,
 }
@@ -66,7 +66,7 @@ pub unique type Driver {
     }
   }
 
-  // No request waits for an image that has already arrived, so none is called lost by mistake.
+  // No request waits for an image that has already been labeled, so none is called lost by mistake.
   claim every request in @queue.requests.items() {
     every image in @queue.received {
       if request.state is :booked(frame) { image.label.frame < frame }
@@ -234,23 +234,28 @@ pub fn Driver.on_gap(edit self, frame: Frame) uses Bus {
 // It returns none if the image is so late that the history no longer reaches its frame.
 //
 // Call it for each image, in order. An image that's skipped counts as lost. `is_intact` is false if
-// the image was damaged on its way from the sensor.
+// the image was damaged on its way from the sensor. Its number may then be wrong too, so if that's
+// above the current frame, the image gets no label and counts as skipped. The current frame is the
+// latest that the gaps, the writes and the intact images show the sensor to have reached.
 pub fn Driver.on_image(edit self, frame: Frame, is_intact: Bool = true) -> Label? {
-  // A label is true, and any frame that's recent or that a request is waiting for gets one.
+  spec is_ignored = not is_intact and frame > old @next_gap
+
+  // A label is true. Unless its image is ignored, any frame that's recent or that a request is
+  // waiting for gets one.
   claim if result is some(label) {
     label.frame == frame and truth.is_true_label(label, @history.log)
   }
 
-  claim if frame >= old @next_gap - 13 { result is not none }
+  claim if frame >= old @next_gap - 13 and not is_ignored { result is not none }
   claim every was in (old @queue.requests).items() {
-    if was.state is :booked(due) and due == frame { result is not none }
+    if was.state is :booked(due) and due == frame and not is_ignored { result is not none }
   }
 
   // Only an intact image can show that a gap is over, so no damaged one gets a gap ignored.
   claim @next_gap == if is_intact { max(old @next_gap, frame) } else { old @next_gap }
 
-  // A damaged image that's above the current frame might as well not have been passed.
-  claim if not is_intact and frame > old @next_gap { result is none and identical(self, old self) }
+  // An image that's ignored might as well not have been passed.
+  claim if is_ignored { result is none and identical(self, old self) }
 
   claim @queue.received
     == old @queue.received
@@ -281,6 +286,7 @@ pub fn Driver.on_image(edit self, frame: Frame, is_intact: Bool = true) -> Label
   claim never panics
   claim terminates
 
+  if not is_intact and frame > @next_gap { return none }
   @next_gap = max(@next_gap, frame)
   label = try @history.label(frame)
   @queue.receive(label, is_intact)

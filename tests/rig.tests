@@ -48,17 +48,27 @@ pub fn Rig.step(edit self) {
   @hand_over_images()
 }
 
+// Notes one gap's writes on their way to the sensor. Reading `Bus.write.calls` at every gap would
+// take more memory than a long test has.
+type Tap { writes: List<Write> = [], last_landing: Frame = 0 }
+
+Tap is Bus {
+  fn write(edit self, write: Write) -> Bus.write {
+    @writes.push(write)
+    answer = Bus.write(write)
+    if answer is :landed(frame) { @last_landing = frame }
+    answer
+  }
+}
+
 pub fn Rig.serve(edit self, frame: Frame) {
-  @current_frame = max(@current_frame, frame + 1)
+  var tap = Tap {}
   with Bus = edit @chip {
-    earlier = Bus.write.calls.size
-    @driver.on_gap(frame)
-    for call in Bus.write.calls[earlier..] {
-      @writes.push((frame, call.args.write))
-      if call.result is :landed(landed) { @current_frame = max(@current_frame, landed) }
-    }
+    with Bus = edit tap { @driver.on_gap(frame) }
   }
 
+  for write in tap.writes { @writes.push((frame, write)) }
+  @current_frame = max(@current_frame, max(frame + 1, tap.last_landing))
   expect @chip.overruns == 0
   @collect_reports()
 }
