@@ -14,7 +14,7 @@ SPEC.md invents the sensor and gives no datasheet, so sensor.stet has one. These
 1. A picture's label gives exactly the settings that exposed it, even after a late write.
 2. No exposure is longer than its frame.
 3. I hear about each of my requests exactly once, in the order that I made them.
-4. A picture that I'm given for a request has that request's settings, and is from a later frame than the picture before it. If its frame was spoiled, the request is retried, or once its retries are spent I'm told that it failed, and truly why. A damaged image that's ignored counts as `lost`.
+4. A picture that I'm given for a request has that request's settings, and is from a later frame than the picture before it. If its frame was spoiled, the request is retried, or once its retries are spent I'm told that it failed, and truly why. A damaged image that's ignored counts as `lost`, and one with a wrong number that can't be detected counts as the frame that it names.
 5. The driver never sends more writes than fit in the gap, counting those that spilled into it from an earlier one, provided that I pass only the newest gap.
 6. When nothing goes wrong, a burst takes one picture in every frame, except while the lens travels, and no frame is longer than its picture needs.
 7. No gap or image with a true frame number stops the driver, unless the bus says that a write landed before the gap that it was sent for.

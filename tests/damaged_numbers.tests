@@ -1,6 +1,7 @@
 // Damaged images whose frame numbers may be wrong too. The rig loses an image that a test passes by
 // hand.
 
+import framesync { Outcome }
 import ../sensor { Bus, Frame, Label, Write }
 import ./rig { Rig, shot }
 
@@ -96,4 +97,30 @@ test "a damaged image with the largest number doesn't stop the camera" {
   rig.submit(burst)
   rig.finish()
   expect rig.picture_frames() == [2, 3, 4]
+}
+
+// Returns the burst's run with images three frames late, when frame 2's arrives as `number`. The
+// current frame is then 6, so the driver can't tell that a number up to that is wrong.
+fn run_with_believable(number: Frame, retries: Size) -> Rig {
+  var rig = Rig { image_lag: 3, damaged: Set.of([2]), wrong_numbers: Map.of_pairs([(2, number)]) }
+  rig.submit(burst, retries)
+  rig.finish()
+  rig
+}
+
+test "a wrong number that's too low gets that frame's label, and only its own request is lost" {
+  rig = run_with_believable(0, retries: 0)
+  expect rig.labels.map(label => label.frame) == [0, 1, 0, 3, 4]
+  expect rig.outcomes[0] == :failed(:lost)
+  expect rig.picture_frames() == [3, 4]
+}
+
+test "a wrong number that's too high, but believable, spoils every booking up to it" {
+  expect run_with_believable(4, retries: 0).outcomes
+    == [:failed(:lost), :failed(:lost), :failed(:damaged)]
+  expect run_with_believable(6, retries: 0).outcomes == List.filled(3, Outcome.failed(:lost))
+}
+
+test "one retry each is enough for any believable number" {
+  expect run_with_believable(each(0..=6), retries: 1).picture_frames().size == 3
 }
