@@ -1,14 +1,18 @@
 # Notes
 
 ## Open questions
-SPEC.md invents the sensor and gives no datasheet, so sensor.stet has one. These parts of it matter most.
+None.
 
-- **How does the driver learn that a write was late?** The sensor acknowledges each write with the number of the frame that it landed in, and a write that isn't acknowledged has changed nothing. On a bus that can lose the acknowledgment of a write that did land, `Bus` has no true answer to give. If it says `refused` to every try, labels are false until that register is next written, and a wrong picture can be reported as good. The alternative is a third answer, `unknown`, with a read-back or no labels until the register is known again.
-- **How late does the frame length take effect?** Two frames, like exposure. The order of writes that keeps an exposure inside its frame depends on the two delays being equal.
-- **How long does the lens take to settle?** It travels up to 256 steps in a frame, whatever that frame's length, so a move takes one to four frames.
-- **How short is the gap?** It fits three writes.
-- **Which gap did a late or refused write go into?** An acknowledgment names a frame, and not a part of it, so a late write counts against the gap of the frame that it landed in. A refusal names no frame, so one that no acknowledgment follows counts against the next gap that's served. That leaves two holes, which cost time but never a label. If an owner passes a backlog of old gaps, two or three refusals are enough to overfill a gap. And a write that's held up past its gap and then refused is sent again at once, outside the gap. The alternative is for `refused` to name its frame, which would close both, and spare the next gap. Every provider would have to change, and would need a frame count that doesn't depend on the sensor's answer.
-- **Does "in order" cover the pictures, or only the reports?** Both. So a retry also retakes the later requests that were under way, which costs a few frames.
+## Decisions
+SPEC.md invents the sensor and gives no datasheet, so sensor.stet has one. The owner has settled these.
+
+- **`Bus` has two answers.** The sensor acknowledges each write with the number of the frame that it landed in, and a write that's refused has changed nothing. This sensor's bus never loses the acknowledgment of a write that landed. README.md says what a platform that can't tell has to do.
+- **`refused` doesn't name its frame.** A late write counts against the gap of the frame that it landed in, and a refusal that no acknowledgment follows counts against the next gap that's served. That leaves two limits, which are accepted, and cost time but never a label. If an owner passes a backlog of old gaps, two or three refusals are enough to overfill a gap. And a write that's held up past its gap and then refused is sent again at once, outside the gap.
+- **A request too near the last frame, 2^56, may go unreported.** It's booked for a frame that never comes.
+- **The datasheet's delays stand.** Gain takes effect one frame late, and exposure and frame length two. The order of writes that keeps an exposure inside its frame depends on those two being equal.
+- **The lens travels up to 256 steps in a frame,** whatever that frame's length, so a move takes one to four frames.
+- **A gap fits three writes.**
+- **"In order" covers the pictures as well as the reports.** So a retry also retakes the later requests that were under way, which costs a few frames.
 
 ## Rules that must always hold
 1. A picture's label gives exactly the settings that exposed it, even after a late write.
@@ -32,6 +36,5 @@ SPEC.md invents the sensor and gives no datasheet, so sensor.stet has one. These
 - A picture is good if its exposure, gain and focus are right, even if a late write left its frame longer than it had to be.
 - A frame in which the lens moved is labeled with the lens's positions at its start and its end.
 - A gap that's repeated, or that a late write or an intact image shows to be over, is ignored.
-- A request that comes too near the last frame, 2^56, is booked for a frame that never comes, and isn't reported.
 - At most 36 requests are under way, counting from the oldest unfinished one, and including those that have failed. Later ones wait, which doesn't use up a retry.
 - There's no limit on waiting requests, and a request can't be canceled.
