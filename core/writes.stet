@@ -79,6 +79,7 @@ pub fn send(edit history: History, target: Settings, frame: Frame, room: Room) -
 
   var spilled = 0
   for sent in 0..room {
+    // Labels stay true because the log gains only what landed, which changes no earlier frame.
     invariant history.log == old history.log + truth.landings(Bus.write.calls)
     invariant every label: Label {
       if label.frame <= frame and truth.is_true_label(label, old history.log) {
