@@ -1,7 +1,7 @@
 # Notes
 
 ## Open questions
-None.
+- **Should a request be able to stop the preview's lens in passing?** If the lens is on its way to the preview's focus, and happens to be exactly at a request's focus as a gap opens, the sensor could stop it there for the very next frame. The driver gives that request the frame after, since a request has only ever had the very next frame if gain was all that it lacked, and the ticket says "as today". Saving that frame could take four writes in one gap, and the ticket doesn't say which would wait.
 
 ## Decisions
 SPEC.md invents the sensor and gives no datasheet, so sensor.stet has one. The owner has settled these.
@@ -20,14 +20,17 @@ SPEC.md invents the sensor and gives no datasheet, so sensor.stet has one. The o
 3. I hear about each of my requests exactly once, in the order that I made them.
 4. A picture that I'm given for a request has that request's settings, and is from a later frame than the picture before it. If its frame was spoiled, the request is retried, or once its retries are spent I'm told that it failed, and truly why. A damaged image that's ignored counts as `lost`, and one with a wrong number that can't be detected counts as the frame that it names.
 5. The driver never sends more writes than fit in the gap, counting those that spilled into it from an earlier one, provided that I pass only the newest gap.
-6. When nothing goes wrong, a burst takes one picture in every frame, except while the lens travels, and no frame is longer than its picture needs.
+6. When nothing goes wrong, a burst takes one picture in every frame, except while the lens travels, and no frame is longer than its picture needs, or than its exposure needs if it's a preview frame.
 7. No gap or image with a true frame number stops the driver, unless the bus says that a write landed before the gap that it was sent for.
 8. A gap or an image takes no longer to handle because requests have built up.
 9. No damaged image, whatever its number, makes the driver ignore a gap that it would otherwise have served.
 10. A damaged image that's ignored changes no later write, label or report.
+11. With every gap served and every write punctual, each preview frame has an exposure and a gain that I set together, unless a request took that frame or the room for its gain.
+12. Whatever went wrong before, if gaps are whole and punctual from frame n on, no request is outstanding and I leave the preview alone, every frame from n + 3 on has its exposure and gain.
+13. All of these hold with the preview on. Every request still finishes, and with every gap served and every write punctual, the preview never spoils one.
 
 ## Other rules that a user would notice
-- A frame that no request has booked runs at the full rate. It keeps the last gain and focus, and the last exposure, cut to 3,325 lines if that was longer.
+- A frame that no request has booked, and that isn't a preview frame, runs at the full rate. It keeps the last gain and focus, and the last exposure, cut to 3,325 lines if that was longer.
 - A refused write is sent again in the same gap while there's room. After a write that lands late, nothing more is sent until the next gap.
 - A request whose first writes don't fit in what's left of a gap waits for the next one, which doesn't use up a retry. One that was booked in an earlier gap can't wait, so its frame is spoiled.
 - A request that's retaken only because an earlier one was retried doesn't use up a retry. A request that fails doesn't disturb the later ones.
@@ -38,3 +41,9 @@ SPEC.md invents the sensor and gives no datasheet, so sensor.stet has one. The o
 - A gap that's repeated, or that a late write or an intact image shows to be over, is ignored.
 - At most 36 requests are under way, counting from the oldest unfinished one, and including those that have failed. Later ones wait, which doesn't use up a retry.
 - There's no limit on waiting requests, and a request can't be canceled.
+- While the preview is on, the gap of frame n makes frame n + 2 a preview frame, unless a request gets that frame or a later one, or is still waiting for one. That includes a request that waits for room, or behind the 36 that are under way.
+- A preview frame gets the exposure and gain that the preview had at that gap, together, even if the preview is then replaced or stopped.
+- The preview's focus is written in the first gap at which no request is waiting or has its frame still ahead.
+- If the preview alone would need four writes, the gain that's due and the focus are sent, and frame n + 2 repeats frame n + 1.
+- A request's writes, and those that put the frames before it at the full rate, go before the preview's. If they fill the gap, the next preview frame goes without its gain. So it does in a gap that's left empty for a request that needs a whole one.
+- A preview's gain waits for its exposure. If that exposure has landed and the gain hasn't, the gain is still wanted until a newer exposure lands, even if the preview has been replaced, so that the frames in between have a pair that was set together. It's dropped once a request takes over, or once the preview is stopped and its last frame has begun.
