@@ -19,6 +19,10 @@ pub fn Spill.room_in(self, frame: Frame) -> Room {
   if is_over { sensor.writes_per_gap } else { sensor.writes_per_gap - @writes }
 }
 
+// Gain is normally the most urgent write, as it's for the very next frame. A preview frame's gain
+// goes last if the other writes are for a request.
+pub type Order = gain_first | gain_last
+
 // Returns the shortest frame that has room for an exposure.
 pub fn frame_length_for(exposure: Exposure) -> FrameLength {
   max(exposure + sensor.exposure_margin, sensor.shortest_frame)
@@ -28,13 +32,14 @@ pub fn frame_length_for(exposure: Exposure) -> FrameLength {
 //
 // Any write may be the last to land in its gap, so each has to leave the exposure inside the frame.
 // That's why a frame is stretched before its exposure is written, and shortened afterward.
-fn next_write(now: Registers, target: Settings) -> Write? {
+fn next_write(now: Registers, target: Settings, order: Order) -> Write? {
   frame_length = frame_length_for(target.exposure)
-  if now.gain != target.gain { return :gain(target.gain) }
+  if now.gain != target.gain and order == :gain_first { return :gain(target.gain) }
   if now.lens.to != target.focus { return :focus(target.focus) }
   if now.frame_length < frame_length { return :frame_length(frame_length) }
   if now.exposure != target.exposure { return :exposure(target.exposure) }
   if now.frame_length > frame_length { return :frame_length(frame_length) }
+  if now.gain != target.gain { return :gain(target.gain) }
   none
 }
 
@@ -48,7 +53,13 @@ pub spec fn needed(held: Registers, target: Settings) -> Int {
 
 // Brings the registers as near to `target` as the gap that ends `frame` allows, and records what
 // lands. A refused write is sent again while there's room. A late one means that the gap is over.
-pub fn send(edit history: History, target: Settings, frame: Frame, room: Room) -> Spill uses Bus {
+pub fn send(
+  edit history: History,
+  target: Settings,
+  frame: Frame,
+  room: Room,
+  order: Order = :gain_first,
+) -> Spill uses Bus {
   proved require history.last_landing() <= frame
   claim history.log == old history.log + truth.landings(Bus.write.calls)
   claim history.last_landing() <= max(old history.last_landing(), result.landed else frame)
@@ -94,7 +105,7 @@ pub fn send(edit history: History, target: Settings, frame: Frame, room: Room) -
         and needed(history.latest(), target) + sent <= needed(old history.latest(), target)
     }
 
-    write = next_write(history.latest(), target) else break
+    write = next_write(history.latest(), target, order) else break
     spilled += 1
     :landed(landed) = Bus.write(write) else continue
     if landed < frame { bus_went_backward() }

@@ -5,12 +5,17 @@ import ../simulator { Delivery, Sensor }
 type Rig { chip: Sensor = Sensor.new(), history: History = History.new(), spill: Spill = Spill {} }
 
 // Serves the next gap, and returns the writes that were sent in it.
-fn Rig.gap(edit self, target: Settings, deliveries: [Delivery] = []) -> List<Write> {
+fn Rig.gap(
+  edit self,
+  target: Settings,
+  deliveries: [Delivery] = [],
+  order: Order = :gain_first,
+) -> List<Write> {
   frame = @chip.run_to_gap()
   @chip.deliver_next(deliveries)
   with Bus = edit @chip {
     earlier = Bus.write.calls.size
-    @spill = send(edit @history, target, frame, @spill.room_in(frame))
+    @spill = send(edit @history, target, frame, @spill.room_in(frame), order)
     Bus.write.calls[earlier..].map(call => call.args.write)
   }
 }
@@ -30,6 +35,12 @@ test "a frame is stretched before a long exposure, and shortened after it" {
   expect rig.gap(long) == [:frame_length(9008), :exposure(9000)]
   expect rig.gap(long) == []
   expect rig.gap(short) == [:exposure(1000), :frame_length(3333)]
+}
+
+test "gain goes first, or last if that's asked for" {
+  var rig = Rig {}
+  expect rig.gap(Settings { ..long, gain: 32 }) == [:gain(32), :frame_length(9008), :exposure(9000)]
+  expect rig.gap(short, order: :gain_last) == [:exposure(1000), :frame_length(3333), :gain(16)]
 }
 
 test "nothing follows a late write until the next gap" {
@@ -64,10 +75,10 @@ test room_after {
 
 // The simulator panics if an exposure doesn't fit.
 test "no gap is overrun, and every exposure fits its frame" (
-  gaps: List<(Settings, List<Delivery>)>,
+  gaps: List<(Settings, List<Delivery>, Order)>,
 ) {
   var rig = Rig {}
-  for (target, deliveries) in gaps { _ = rig.gap(target, deliveries) }
+  for (target, deliveries, order) in gaps { _ = rig.gap(target, deliveries, order) }
   for _ in 0..3 { _ = rig.chip.run_to_gap() }
   expect rig.chip.overruns == 0
 }
