@@ -1,5 +1,6 @@
 // A camera sensor driver that gives each frame of a burst its own settings, and labels each image
-// with the settings that really exposed it. sensor.stet describes the sensor.
+// with the settings that really exposed it. A preview can run in the frames between pictures.
+// sensor.stet describes the sensor.
 //
 // The driver has no thread or clock. Its owner tells it of each gap and each image, one call at a
 // time, and collects the reports.
@@ -12,6 +13,7 @@ must only panic explicitly
 
 import ./core/attempts
 import ./core/history { History }
+import ./core/preview { Preview }
 import ./core/queue { Queue }
 import ./core/registers { PlannedFrame }
 import ./core/schedule
@@ -28,6 +30,7 @@ pub type Fault = queue.Fault
 pub unique type Driver {
   history: History,
   queue: Queue,
+  preview: Preview,
 
   // The current frame. The gaps of earlier frames have been served, or are known to be over.
   next_gap: PlannedFrame,
@@ -119,7 +122,13 @@ pub fn Driver.new() -> Driver {
   claim result.history.log == [] and result.queue.submitted == [] and result.queue.reported == 0
   claim result.queue.received == [] and result.next_gap == 0 and result.spill == Spill {}
 
-  Driver { history: History.new(), queue: Queue.new(), next_gap: 0, spill: Spill {} }
+  Driver {
+    history: History.new(),
+    queue: Queue.new(),
+    preview: Preview {},
+    next_gap: 0,
+    spill: Spill {},
+  }
 }
 
 // Asks for one picture. If its frame is spoiled, it's tried up to `retries` more times.
@@ -136,6 +145,14 @@ pub fn Driver.submit(edit self, settings: Settings, retries: Size = 2) -> Reques
 
   @queue.submit(settings, retries)
 }
+
+// Starts the preview, or replaces its settings. It runs in the frames that requests don't need,
+// from two frames after the next gap. Only the last call of this or `stop_preview` before a gap
+// counts.
+pub fn Driver.set_preview(edit self, settings: Settings) { @preview.wanted = settings }
+
+// Stops the preview. A frame that's already set up for it still gets its gain.
+pub fn Driver.stop_preview(edit self) { @preview.wanted = none }
 
 // The number of requests that have been submitted and not yet reported.
 pub fn Driver.outstanding(self) -> Size {
@@ -223,10 +240,12 @@ pub fn Driver.on_gap(edit self, frame: Frame) uses Bus {
 
   // If a request is waiting for a whole gap, any write now could take room from the next one too.
   if @queue.is_stalled() { room = 0 }
-  target = schedule.target(@queue, @history, frame)
+  demand = schedule.demand(@queue, frame)
+  plan = @preview.plan(schedule.target(@queue, @history, frame), demand, @history, frame)
   spec before = @history.log
-  @spill = writes.send(edit @history, target, frame, room)
-  proof attempts.gap_keeps_on_track(@queue, target, before, @history.log, frame)
+  @spill = writes.send(edit @history, plan.target, frame, room, plan.order)
+  proof attempts.gap_keeps_on_track(@queue, plan.target, before, @history.log, frame)
+  @preview.set_up = @preview.set_up_by(demand, @history.latest(), frame)
   @next_gap = @spill.landed else (frame + 1)
 }
 

@@ -165,6 +165,9 @@ pub fn Queue.next_waiting(self) -> Settings? {
   @requests.get(@first_waiting)?.settings
 }
 
+// Whether any request is waiting for a frame, in the window or past it.
+pub fn Queue.has_waiting(self) -> Bool { @first_waiting < @requests.size }
+
 // Whether the oldest unfinished request is waiting, in which case nothing is booked.
 pub fn Queue.is_stalled(self) -> Bool { @first_open == @first_waiting < @requests.size }
 

@@ -150,7 +150,7 @@ fn urgent_writes(queue: Queue, history: History, added: Booking, now: Frame) -> 
   ].count(is_needed => is_needed)
 }
 
-// Returns what the registers should hold when this gap ends.
+// Returns what the registers should hold when this gap ends, if there's no preview.
 //
 // That takes at most three writes. Gain only changes for a booking of the next frame, and then the
 // lens is already in place.
@@ -176,8 +176,18 @@ pub fn target(queue: Queue, history: History, now: Frame) -> Settings {
   }
 }
 
+// Whether a request has frame now + 1, and whether one has a later frame or is waiting for one.
+pub data Demand { has_next_frame: Bool, needs_later_frame: Bool }
+
+pub fn demand(queue: Queue, now: Frame) -> Demand {
+  Demand {
+    has_next_frame: booked_for(queue, now + 1) is not none,
+    needs_later_frame: queue.has_waiting() or upcoming(queue, now + 1) is not none,
+  }
+}
+
 // Returns the last booking, if its frame hasn't begun.
-fn upcoming(queue: Queue, now: Frame) -> Booking? {
+fn upcoming(queue: Queue, now: PlannedFrame) -> Booking? {
   last = try queue.last_booking()
   if last.frame > now { last } else { none }
 }

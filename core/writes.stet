@@ -51,6 +51,15 @@ pub spec fn needed(held: Registers, target: Settings) -> Int {
     + (if held.frame_length == frame_length_for(target.exposure) { 0 } else { 1 })
 }
 
+// Whether a whole gap has room for the writes that a target needs. It has for any three of the
+// four.
+pub fn fit_in_a_gap(held: Registers, target: Settings) -> Bool {
+  held.gain == target.gain
+    or held.lens.to == target.focus
+    or held.exposure == target.exposure
+    or held.frame_length == frame_length_for(target.exposure)
+}
+
 // Brings the registers as near to `target` as the gap that ends `frame` allows, and records what
 // lands. A refused write is sent again while there's room. A late one means that the gap is over.
 pub fn send(

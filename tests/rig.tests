@@ -48,6 +48,11 @@ pub fn Rig.step(edit self) {
   @hand_over_images()
 }
 
+// Steps until a frame's gap has been served.
+pub fn Rig.run_through(edit self, frame: Frame) {
+  while @truth.size <= frame { @step() }
+}
+
 // Notes one gap's writes on their way to the sensor. Reading `Bus.write.calls` at every gap would
 // take more memory than a long test has.
 type Tap { writes: List<Write> = [], last_landing: Frame = 0 }
@@ -126,6 +131,15 @@ pub fn Rig.finish(edit self) {
   }
 
   expect @driver.outstanding() == 0
+}
+
+// The exposure and gain of each frame that has ended.
+pub fn Rig.pairs(self) -> List<(Exposure, Gain)> {
+  @truth.map(image => (image.exposure, image.gain))
+}
+
+pub fn Rig.writes_in(self, gap: Frame) -> List<Write> {
+  @writes.filter_map(((frame, write)) => if frame == gap { write } else { none })
 }
 
 // The frames of the pictures that have been reported.

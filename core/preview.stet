@@ -1,0 +1,57 @@
+// Gives the preview the frames and the room that requests leave.
+//
+// A preview frame takes two gaps: one for its exposure, and the next for its gain. As in
+// schedule.stet, `now` is the frame whose gap is being served.
+
+import ../sensor { Frame, Gain, Settings }
+import ./history { History }
+import ./registers { PlannedFrame, Registers }
+import ./schedule { Demand }
+import ./writes { Order }
+
+// A preview frame whose exposure has been written, and the settings that it came from.
+pub data SetUp { frame: PlannedFrame, settings: Settings }
+
+// `wanted` is none while the preview is off. `set_up` is from the last gap that was served.
+pub data Preview { wanted: Settings? = none, set_up: SetUp? = none }
+
+// What the registers should hold when a gap ends, and how to get there.
+pub data Plan { target: Settings, order: Order }
+
+// Adds the preview's writes to the target that the requests have for this gap.
+pub fn Preview.plan(self, base: Settings, demand: Demand, history: History, now: Frame) -> Plan {
+  held = history.latest()
+  gain = if demand.has_next_frame { base.gain } else { @due_gain(now) else base.gain }
+  with_gain = Settings { ..base, gain }
+
+  if demand.needs_later_frame {
+    return Plan {
+      target: if writes.fit_in_a_gap(held, with_gain) { with_gain } else { base },
+      order: if demand.has_next_frame { :gain_first } else { :gain_last },
+    }
+  }
+
+  wanted = @wanted else return Plan { target: with_gain, order: :gain_first }
+  focus = if demand.has_next_frame { base.focus } else { wanted.focus }
+  var target = Settings { exposure: wanted.exposure, gain, focus }
+
+  // Putting off the exposure just repeats a frame, where putting off the gain would flash.
+  if not writes.fit_in_a_gap(held, target) { target.exposure = held.exposure }
+  Plan { target, order: :gain_first }
+}
+
+// Returns the gain that the preview needs for the next frame.
+fn Preview.due_gain(self, now: Frame) -> Gain? {
+  set_up = try @set_up
+  if set_up.frame == now + 1 { set_up.settings.gain } else { none }
+}
+
+// Returns the preview frame that a gap has set up, given what the registers hold after it.
+pub fn Preview.set_up_by(self, demand: Demand, held: Registers, now: Frame) -> SetUp? {
+  wanted = try @wanted
+  if demand.needs_later_frame { return none }
+  if held.exposure == wanted.exposure { return SetUp { frame: now + 2, settings: wanted } }
+
+  // The new exposure hasn't been written, so this frame repeats the one before.
+  SetUp { frame: now + 2, settings: (try @set_up).settings }
+}
