@@ -9,7 +9,8 @@ import ./registers { PlannedFrame, Registers }
 import ./schedule { Demand }
 import ./writes { Order }
 
-// A preview frame whose exposure has been written, and the settings that it came from.
+// A preview frame whose exposure has landed, perhaps too late for it, and the settings that it came
+// from.
 pub data SetUp { frame: PlannedFrame, settings: Settings }
 
 // `wanted` is none while the preview is off. `set_up` is from the last gap that was served.
@@ -20,8 +21,10 @@ pub data Plan { target: Settings, order: Order }
 
 // Adds the preview's writes to the target that the requests have for this gap.
 pub fn Preview.plan(self, base: Settings, demand: Demand, history: History, now: Frame) -> Plan {
+  proved require history.last_landing() <= now
+
   held = history.latest()
-  gain = if demand.has_next_frame { base.gain } else { @due_gain(now) else base.gain }
+  gain = if demand.has_next_frame { base.gain } else { @due_gain(history, now) else base.gain }
   with_gain = Settings { ..base, gain }
 
   if demand.needs_later_frame {
@@ -40,10 +43,15 @@ pub fn Preview.plan(self, base: Settings, demand: Demand, history: History, now:
   Plan { target, order: :gain_first }
 }
 
-// Returns the gain that the preview needs for the next frame.
-fn Preview.due_gain(self, now: Frame) -> Gain? {
+// Returns the gain that the preview needs for the next frame, if that has the exposure to go with
+// it. After skipped gaps the gain is overdue, and is only wanted if the preview is still on.
+fn Preview.due_gain(self, history: History, now: Frame) -> Gain? {
+  proved require history.last_landing() <= now
+
   set_up = try @set_up
-  if set_up.frame == now + 1 { set_up.settings.gain } else { none }
+  if set_up.frame <= now and @wanted is none { return none }
+  exposure = schedule.held_at_end_of(history, now - 1).exposure
+  if exposure == set_up.settings.exposure { set_up.settings.gain } else { none }
 }
 
 // Returns the preview frame that a gap has set up, given what the registers hold after it.
@@ -52,6 +60,8 @@ pub fn Preview.set_up_by(self, demand: Demand, held: Registers, now: Frame) -> S
   if demand.needs_later_frame { return none }
   if held.exposure == wanted.exposure { return SetUp { frame: now + 2, settings: wanted } }
 
-  // The new exposure hasn't been written, so this frame repeats the one before.
+  // The new exposure hasn't landed, so this frame repeats the one before. If that's a picture, its
+  // gain is already in place.
+  if demand.has_next_frame { return none }
   SetUp { frame: now + 2, settings: (try @set_up).settings }
 }

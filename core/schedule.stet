@@ -41,7 +41,7 @@ fn is_reachable(history: History, frame: PlannedFrame, settings: Settings, now: 
     and (frame == now + 1 or one_before.gain == settings.gain)
 }
 
-fn held_at_end_of(history: History, frame: Int) -> Registers {
+pub fn held_at_end_of(history: History, frame: Int) -> Registers {
   history.at_end_of(frame) else panic("a booking is given up before its frame is forgotten")
 }
 
