@@ -27,6 +27,8 @@ type Trouble =
 type Step =
   | submit(Settings)
   | submit_familiar(Choice, Choice, Choice)
+  | set_preview(Choice, Choice, Choice)
+  | stop_preview
   | run(Choice)
   | run_with_images_first
   | trouble(Trouble)
@@ -38,6 +40,9 @@ fn Rig.perform(edit self, step: Step, retries: Size) {
     :submit(settings) => @submit([settings], retries)
     :submit_familiar(exposure, gain, focus) =>
       @submit([shot(exposures[exposure], gains[gain], focuses[focus])], retries)
+    :set_preview(exposure, gain, focus) =>
+      @set_preview(shot(exposures[exposure], gains[gain], focuses[focus]))
+    :stop_preview => @stop_preview()
     :run(more) => for _ in 0..=more { @step() }
     :run_with_images_first => {
       frame = @chip.run_to_gap()
@@ -106,9 +111,7 @@ test "a damaged image that's ignored changes no write, label or report" (
   expect rig.outcomes == plain.outcomes
 }
 
-// Generated lists are short, so these runs are for the states that take a while to reach.
-test "a long, busy run keeps every rule" (seed: u64, lag: Lag, retries: Choice) {
-  var rng = random.new(seed), steps = List<Step>()
+fn any_trouble(edit rng: random.Rng) -> Trouble {
   troubles = [
     Trouble.bad_write(:refused),
     :bad_write(:late(1)),
@@ -121,12 +124,52 @@ test "a long, busy run keeps every rule" (seed: u64, lag: Lag, retries: Choice) 
     :flip_bit_in_number(rng.below(56)),
     :lose_image,
   ]
+
+  troubles[rng.below(troubles.size)]
+}
+
+// Generated lists are short, so these runs are for the states that take a while to reach.
+test "a long, busy run keeps every rule" (seed: u64, lag: Lag, retries: Choice) {
+  var rng = random.new(seed), steps = List<Step>()
   for _ in 0..150 {
     focus = if rng.below(4) == 0 { rng.below(3) } else { 0 }
     steps.push(:submit_familiar(rng.below(3), rng.below(3), focus))
-    if rng.below(4) == 0 { steps.push(:trouble(troubles[rng.below(troubles.size)])) }
+    if rng.below(4) == 0 { steps.push(:trouble(any_trouble(edit rng))) }
     steps.push(if rng.below(4) == 0 { :run_with_images_first } else { :run(rng.below(3)) })
   }
 
   expect play(steps, lag, retries).outcomes.size == 150
+}
+
+// Returns a long run in which the preview keeps changing, and is sometimes left to recover.
+fn preview_steps(seed: u64, has_requests: Bool) -> List<Step> {
+  var rng = random.new(seed), steps = List<Step>()
+  for _ in 0..400 {
+    match rng.below(20) {
+      0..=3 => steps.push(:set_preview(rng.below(3), rng.below(3), rng.below(3)))
+      4 => steps.push(:stop_preview)
+      5 if has_requests => steps.push(:submit_familiar(rng.below(3), rng.below(3), rng.below(3)))
+      6..=8 => steps.push(:trouble(any_trouble(edit rng)))
+      9 => steps.grow_by(rng.below(4), :trouble(:bad_write(:refused)))
+      10 => steps.push(:run_with_images_first)
+      else => steps.push(:run(rng.below(2)))
+    }
+  }
+
+  steps
+}
+
+test "a long run with a preview keeps every rule" (seed: u64, lag: Lag, retries: Choice) {
+  rig = play(preview_steps(seed, has_requests: true), lag, retries)
+  expect rig.outcomes.size == rig.requests.size
+}
+
+test "whatever goes wrong, a preview's new gain only shows with its own exposure" (seed: u64) {
+  rig = play(preview_steps(seed, has_requests: false), 0, 0)
+  for frame in 1..rig.truth.size {
+    image = rig.truth[frame]
+    if image.gain != rig.truth[frame - 1].gain {
+      expect rig.previews.any(set => set.exposure == image.exposure and set.gain == image.gain)
+    }
+  }
 }

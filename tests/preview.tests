@@ -8,7 +8,7 @@ const dim = shot(8000, 32)
 // Returns a rig that has run the dim preview up to a gap, which it hasn't served yet.
 fn dim_until(gap: Size) -> Rig {
   var rig = Rig {}
-  rig.driver.set_preview(dim)
+  rig.set_preview(dim)
   for _ in 0..gap { rig.step() }
   rig
 }
@@ -28,27 +28,27 @@ test "a preview gives every frame its settings, with no more writes and no repor
 
 test "a preview can change at every gap, and only the last call before one counts" {
   var rig = Rig {}
-  rig.driver.set_preview(shot(500, 64))
+  rig.set_preview(shot(500, 64))
   rig.step()
-  rig.driver.set_preview(shot(2000, 16))
+  rig.set_preview(shot(2000, 16))
   rig.step()
-  rig.driver.set_preview(shot(100, 256))
-  rig.driver.set_preview(shot(2000, 32))
+  rig.set_preview(shot(100, 256))
+  rig.set_preview(shot(2000, 32))
   rig.run_through(4)
   expect rig.pairs()[1..] == [(1000, 16), (500, 64), (2000, 16), (2000, 32)]
 }
 
 test "a preview that's stopped before any gap writes nothing" {
   var rig = Rig {}
-  rig.driver.set_preview(shot(9000, 64, 100))
-  rig.driver.stop_preview()
+  rig.set_preview(shot(9000, 64, 100))
+  rig.stop_preview()
   rig.run_through(5)
   expect rig.writes == []
 }
 
 test "a stopped preview finishes the frame that's set up, and then frames run at the full rate" {
   var rig = dim_until(1)
-  rig.driver.stop_preview()
+  rig.stop_preview()
   rig.run_through(20)
   expect rig.pairs()[2] == (8000, 32)
   for image in rig.truth[3..] {
@@ -58,7 +58,7 @@ test "a stopped preview finishes the frame that's set up, and then frames run at
 
 test "a preview that needs four writes sends its gain and focus, and repeats a frame" {
   var rig = dim_until(1)
-  rig.driver.set_preview(shot(9000, 64, 100))
+  rig.set_preview(shot(9000, 64, 100))
   rig.run_through(4)
   expect rig.writes_in(1) == [:gain(32), :focus(100)]
   expect rig.pairs()[2..] == [(8000, 32), (8000, 32), (9000, 64)]
@@ -68,9 +68,9 @@ test "a preview that needs four writes sends its gain and focus, and repeats a f
 
 test "a repeated frame is a preview frame, which stopping doesn't alter" {
   var rig = dim_until(1)
-  rig.driver.set_preview(shot(9000, 64, 100))
+  rig.set_preview(shot(9000, 64, 100))
   rig.step()
-  rig.driver.stop_preview()
+  rig.stop_preview()
   rig.run_through(4)
   expect rig.pairs()[2..] == [(8000, 32), (8000, 32), (3325, 32)]
 }
@@ -135,7 +135,7 @@ test "a request can take a frame that was set up for the preview" {
 test "a request that finds the lens traveling gets it from where it is" {
   (focus, frame) = each((256, 3), (0, 3), (512, 3), (513, 4), (1023, 5))
   var rig = Rig {}
-  rig.driver.set_preview(shot(1000, 16, 1023))
+  rig.set_preview(shot(1000, 16, 1023))
   rig.step()
   rig.submit([shot(1000, 32, sensor.Focus(focus))], retries: 0)
   rig.finish()

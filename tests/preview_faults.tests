@@ -9,7 +9,7 @@ const refused_gap = [Delivery.refused, :refused, :refused]
 fn started(deliveries: [Delivery]) -> Rig {
   var rig = Rig {}
   rig.chip.deliver_next(deliveries)
-  rig.driver.set_preview(shot(500, 64))
+  rig.set_preview(shot(500, 64))
   rig.step()
   rig
 }
@@ -35,7 +35,7 @@ test "a preview outlasts a bus that refuses it for a long time" {
 
 test "a gain or a focus that didn't land is sent in a later gap" {
   var rig = started([Delivery.on_time] + refused_gap)
-  rig.driver.set_preview(shot(500, 64, 100))
+  rig.set_preview(shot(500, 64, 100))
   rig.run_through(5)
   expect rig.writes_in(3) == [:gain(64), :focus(100)]
   expect rig.pairs()[2..] == [(500, 16), (500, 16), (500, 64), (500, 64)]
@@ -45,14 +45,14 @@ test "a gain whose gap was skipped is sent in the next, unless the preview has b
   is_stopped = each(false, true)
   var rig = started([])
   _ = rig.chip.run_to_gap()
-  if is_stopped { rig.driver.stop_preview() }
+  if is_stopped { rig.stop_preview() }
   rig.run_through(3)
   expect rig.pairs()[2..] == [(500, 16), (500, if is_stopped { 16 } else { 64 })]
 }
 
 test "a stopped preview's gain isn't sent for an exposure that missed its frame" {
   var rig = started([:late(1)])
-  rig.driver.stop_preview()
+  rig.stop_preview()
   rig.run_through(5)
   expect rig.writes == [(0, :exposure(500))]
 }
@@ -60,7 +60,7 @@ test "a stopped preview's gain isn't sent for an exposure that missed its frame"
 // Gap 1 has room for the new focus and frame length, but not for the new exposure.
 test "a late exposure gets its own gain, if the one that replaced it is held up too" {
   var rig = started([:late(1)])
-  rig.driver.set_preview(shot(9000, 32, 100))
+  rig.set_preview(shot(9000, 32, 100))
   rig.run_through(4)
   expect rig.pairs()[2..] == [(1000, 16), (500, 64), (9000, 32)]
 }
@@ -68,7 +68,7 @@ test "a late exposure gets its own gain, if the one that replaced it is held up 
 test "after a picture, frames keep its gain until the preview's exposure lands" {
   var rig = started([])
   rig.submit([shot(500, 32)], retries: 0)
-  rig.driver.set_preview(shot(2000, 128))
+  rig.set_preview(shot(2000, 128))
   rig.chip.deliver_next([:on_time, :refused, :refused])
   rig.run_through(4)
   expect rig.picture_frames() == [2]
@@ -86,9 +86,9 @@ test "a preview's late gain doesn't hold up a request's writes in the same gap" 
 
 test "a gap that's left empty for a request doesn't get the preview's gain either" {
   var rig = Rig {}
-  rig.driver.set_preview(shot(9000, 16))
+  rig.set_preview(shot(9000, 16))
   rig.step()
-  rig.driver.set_preview(shot(500, 64))
+  rig.set_preview(shot(500, 64))
   rig.chip.deliver_next([:on_time, :late(1)])
   rig.step()
   rig.submit([shot(20_000, 32, 100)], retries: 0)
@@ -98,7 +98,7 @@ test "a gap that's left empty for a request doesn't get the preview's gain eithe
 }
 
 fn with_a_picture(take rig: Rig) -> Rig {
-  rig.driver.set_preview(shot(8000, 32))
+  rig.set_preview(shot(8000, 32))
   rig.run_through(4)
   rig.submit([shot(500, 16)], retries: 0)
   rig.run_through(12)

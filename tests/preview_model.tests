@@ -86,11 +86,11 @@ fn compare(steps: [Step], image_lag: Size) {
   for step in steps + List.filled(5 * steps.size + 20, Step.gap) {
     match step {
       :set_preview(settings) => {
-        rig.driver.set_preview(settings)
+        rig.set_preview(settings)
         model.preview = settings
       }
       :stop_preview => {
-        rig.driver.stop_preview()
+        rig.stop_preview()
         model.preview = none
       }
       :submit(settings) => {

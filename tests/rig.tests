@@ -29,6 +29,19 @@ pub data Rig {
   // Each write with the gap that it was sent for, and each label that was given out.
   writes: List<(Frame, Write)> = [],
   labels: List<Label> = [],
+
+  // The preview, and all the settings that it has had.
+  preview: Settings? = none,
+  previews: List<Settings> = [],
+
+  // The whole, punctual gaps in a row in which the preview was left alone with no request
+  // outstanding, and the frames that those promise it.
+  calm_gaps: Size = 0,
+  promised: Map<Int, Settings> = Map(),
+
+  // The last gap that was served, and the last one that its writes may have taken room from.
+  last_gap: Int = -1,
+  spilled_into: Int = -1,
 }
 
 pub fn shot(exposure: Exposure, gain: Gain, focus: Focus = 0) -> Settings {
@@ -40,6 +53,18 @@ pub fn Rig.submit(edit self, burst: [Settings], retries: Size = 2) {
     expect @driver.submit(settings, retries) == @requests.size
     @requests.push(settings)
   }
+}
+
+pub fn Rig.set_preview(edit self, settings: Settings) {
+  @driver.set_preview(settings)
+  @preview = settings
+  @previews.push(settings)
+  @calm_gaps = 0
+}
+
+pub fn Rig.stop_preview(edit self) {
+  @driver.stop_preview()
+  @preview = none
 }
 
 // Runs to the next gap, serves it, and hands over the images that have arrived.
@@ -55,12 +80,13 @@ pub fn Rig.run_through(edit self, frame: Frame) {
 
 // Notes one gap's writes on their way to the sensor. Reading `Bus.write.calls` at every gap would
 // take more memory than a long test has.
-type Tap { writes: List<Write> = [], last_landing: Frame = 0 }
+type Tap { writes: List<Write> = [], answers: List<Bus.write> = [], last_landing: Frame = 0 }
 
 Tap is Bus {
   fn write(edit self, write: Write) -> Bus.write {
     @writes.push(write)
     answer = Bus.write(write)
+    @answers.push(answer)
     if answer is :landed(frame) { @last_landing = frame }
     answer
   }
@@ -73,13 +99,36 @@ pub fn Rig.serve(edit self, frame: Frame) {
   }
 
   for write in tap.writes { @writes.push((frame, write)) }
+  if frame >= @current_frame { @count_calm_gaps(frame, tap.answers) }
   @current_frame = max(@current_frame, max(frame + 1, tap.last_landing))
   expect @chip.overruns == 0
   @collect_reports()
 }
 
+fn Rig.count_calm_gaps(edit self, frame: Frame, answers: [Bus.write]) {
+  if frame != @last_gap + 1 { @calm_gaps = 0 }
+  is_calm = frame > @spilled_into
+    and answers.all(answer => answer == :landed(frame))
+    and @outcomes.size == @requests.size
+  @calm_gaps = if is_calm { @calm_gaps + 1 } else { 0 }
+  if @calm_gaps >= 3 and @preview is some(settings) { @promised[frame + 1] = settings }
+
+  @last_gap = frame
+  @spilled_into = match answers.last() {
+    none => frame
+    some(:landed(landed)) => landed
+    some(:refused) => Int.max_value()
+  }
+}
+
 pub fn Rig.hand_over_images(edit self) {
-  while @chip.next_image() is some(image) { @truth.push(image) }
+  while @chip.next_image() is some(image) {
+    @truth.push(image)
+    if @promised.get(image.frame) is some(settings) {
+      expect image.exposure == settings.exposure and image.gain == settings.gain
+    }
+  }
+
   while @images_handled < @truth.size - @image_lag {
     frame = @images_handled
     @images_handled += 1
