@@ -18,6 +18,7 @@ import ./core/queue { Queue }
 import ./core/registers { PlannedFrame }
 import ./core/schedule
 import ./core/truth
+import ./core/viewfinder { State }
 import ./core/writes { Spill }
 import ./sensor { Bus, Frame, Label, Settings }
 
@@ -44,6 +45,10 @@ pub unique type Driver {
   claim every pub method except [on_gap] { @spill == old @spill }
   claim every pub method except [on_image] { @queue.received == old @queue.received }
   claim every pub method except [on_gap, on_image] { @next_gap == old @next_gap }
+  claim every pub method except [on_gap] { @preview.set_up == old @preview.set_up }
+  claim every pub method except [set_preview, stop_preview] {
+    @preview.wanted == old @preview.wanted
+  }
 
   // A write that went around `on_gap` wouldn't be in the log, and would make labels false.
   claim every pub method except [on_gap] { Bus.write never called }
@@ -79,6 +84,11 @@ pub unique type Driver {
   // Nor does one wait for an image that couldn't be labeled if it came.
   claim every request in @queue.requests.items() {
     if request.state is :booked(frame) { frame >= @history.first_remembered() }
+  }
+
+  // The exposure that a preview's gain is waiting for is the one that was written last.
+  claim if @preview.set_up is some(set_up) {
+    set_up.settings.exposure == truth.exposure_by(@history.log, @next_gap)
   }
 
   claim @history.last_landing() <= @next_gap and @queue.last_picture <= @next_gap
@@ -121,6 +131,7 @@ spec fn Driver.is_on_track(self) -> Bool { attempts.are_on_track(@queue, @histor
 pub fn Driver.new() -> Driver {
   claim result.history.log == [] and result.queue.submitted == [] and result.queue.reported == 0
   claim result.queue.received == [] and result.next_gap == 0 and result.spill == Spill {}
+  claim result.preview == Preview {}
 
   Driver {
     history: History.new(),
@@ -149,10 +160,22 @@ pub fn Driver.submit(edit self, settings: Settings, retries: Size = 2) -> Reques
 // Starts the preview, or replaces its settings. It runs in the frames that requests don't need,
 // from two frames after the next gap. Only the last call of this or `stop_preview` before a gap
 // counts.
-pub fn Driver.set_preview(edit self, settings: Settings) { @preview.wanted = settings }
+pub fn Driver.set_preview(edit self, settings: Settings) {
+  claim @preview.wanted == settings and identical(@queue, old @queue)
+  claim never allocates
+  claim never panics
+
+  @preview.wanted = settings
+}
 
 // Stops the preview. A frame that's already set up for it still gets its gain.
-pub fn Driver.stop_preview(edit self) { @preview.wanted = none }
+pub fn Driver.stop_preview(edit self) {
+  claim @preview.wanted is none and identical(@queue, old @queue)
+  claim never allocates
+  claim never panics
+
+  @preview.wanted = none
+}
 
 // The number of requests that have been submitted and not yet reported.
 pub fn Driver.outstanding(self) -> Size {
@@ -219,6 +242,19 @@ pub fn Driver.on_gap(edit self, frame: Frame) uses Bus {
       )
   }
 
+  // Such a gap also does all that it should for the preview. So does one that's whole because the
+  // last gap's late write landed before it.
+  claim if frame >= old @next_gap
+      and old @spill.room_in(frame) == sensor.writes_per_gap
+      and truth.were_punctual(frame) {
+    viewfinder.is_served(
+      State { preview: old @preview, log: old @history.log },
+      State { preview: @preview, log: @history.log },
+      @queue,
+      frame,
+    )
+  }
+
   // Each gap that's served brings the oldest unfinished request nearer to its end.
   claim if frame >= old @next_gap and (old self).finished() < @queue.submitted.size {
     @finished() > (old self).finished() or @gaps_left() < (old self).gaps_left()
@@ -241,10 +277,12 @@ pub fn Driver.on_gap(edit self, frame: Frame) uses Bus {
   // If a request is waiting for a whole gap, any write now could take room from the next one too.
   if @queue.is_stalled() { room = 0 }
   demand = schedule.demand(@queue, frame)
-  plan = @preview.plan(schedule.target(@queue, @history, frame), demand, @history, frame)
-  spec before = @history.log
+  base = schedule.target(@queue, @history, frame)
+  plan = @preview.plan(base, demand, @history, frame)
+  spec before = @history
   @spill = writes.send(edit @history, plan.target, frame, room, plan.order)
-  proof attempts.gap_keeps_on_track(@queue, plan.target, before, @history.log, frame)
+  proof attempts.gap_keeps_on_track(@queue, plan.target, before.log, @history.log, frame)
+  proof viewfinder.plan_serves(@preview, base, @queue, before, @history, frame)
   @preview.set_up = @preview.set_up_by(demand, @history.latest(), frame)
   @next_gap = @spill.landed else (frame + 1)
 }

@@ -22,6 +22,17 @@ pub data Plan { target: Settings, order: Order }
 // Adds the preview's writes to the target that the requests have for this gap.
 pub fn Preview.plan(self, base: Settings, demand: Demand, history: History, now: Frame) -> Plan {
   proved require history.last_landing() <= now
+  proved require writes.needed(history.latest(), base) <= sensor.writes_per_gap
+  proved require demand.needs_later_frame or base.focus == history.latest().lens.to
+
+  // The preview never takes what a request needs, or asks for more than a gap can hold.
+  claim if demand.has_next_frame {
+    result.target.gain == base.gain and result.order == :gain_first
+  }
+
+  claim if demand.has_next_frame or demand.needs_later_frame { result.target.focus == base.focus }
+  claim if demand.needs_later_frame { result.target.exposure == base.exposure }
+  claim writes.needed(history.latest(), result.target) <= sensor.writes_per_gap
 
   held = history.latest()
   gain = if demand.has_next_frame { base.gain } else { @due_gain(history, now) else base.gain }

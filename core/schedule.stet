@@ -9,6 +9,7 @@ import ./history { History }
 import ./queue { Booking, Queue }
 import ./registers { PlannedFrame, Registers }
 import ./truth
+import ./viewfinder
 import ./writes { Room }
 
 // The longest exposure that doesn't stretch its frame.
@@ -165,6 +166,7 @@ pub fn target(queue: Queue, history: History, now: Frame) -> Settings {
     }
   }
 
+  claim is_target(result, queue, history.latest(), now)
   claim never allocates
 
   held = history.latest()
@@ -176,10 +178,21 @@ pub fn target(queue: Queue, history: History, now: Frame) -> Settings {
   }
 }
 
+// Whether a target leaves alone the gain and the focus that no request needs.
+pub spec fn is_target(target: Settings, queue: Queue, held: Registers, now: Int) -> Bool {
+  (viewfinder.is_booked(queue, now + 1) or target.gain == held.gain)
+    and if viewfinder.leaves_free(queue, now + 2) { target.focus == held.lens.to }
+}
+
 // Whether a request has frame now + 1, and whether one has a later frame or is waiting for one.
 pub data Demand { has_next_frame: Bool, needs_later_frame: Bool }
 
 pub fn demand(queue: Queue, now: Frame) -> Demand {
+  claim result.has_next_frame == viewfinder.is_booked(queue, now + 1)
+  claim result.needs_later_frame == not viewfinder.leaves_free(queue, now + 2)
+  claim (result.has_next_frame or result.needs_later_frame)
+    == not viewfinder.leaves_free(queue, now + 1)
+
   Demand {
     has_next_frame: booked_for(queue, now + 1) is not none,
     needs_later_frame: queue.has_waiting() or upcoming(queue, now + 1) is not none,

@@ -91,6 +91,9 @@ pub fn send(
         + if other == frame { room } else if result.landed == other { 1 } else { 0 }
   }
 
+  claim history.latest().exposure == target.exposure
+    or history.latest().exposure == (old history).latest().exposure
+
   claim truth.same_before(old history.log, history.log, frame)
   claim if truth.were_punctual(frame) {
     result == Spill {}
