@@ -36,6 +36,9 @@ pub unique type Driver {
   // The current frame. The gaps of earlier frames have been served, or are known to be over.
   next_gap: PlannedFrame,
   spill: Spill,
+
+  // Every setting that the preview has been given, which only proofs can see.
+  previews: ProofOnly<List<Settings>>,
 }
   // The claims below refer to these values, so no other method may change them.
   claim every pub method except [submit] { @queue.submitted == old @queue.submitted }
@@ -49,6 +52,8 @@ pub unique type Driver {
   claim every pub method except [set_preview, stop_preview] {
     @preview.wanted == old @preview.wanted
   }
+
+  claim every pub method except [set_preview] { @previews == old @previews }
 
   // A write that went around `on_gap` wouldn't be in the log, and would make labels false.
   claim every pub method except [on_gap] { Bus.write never called }
@@ -86,9 +91,12 @@ pub unique type Driver {
     if request.state is :booked(frame) { frame >= @history.first_remembered() }
   }
 
-  // The exposure that a preview's gain is waiting for is the one that was written last.
+  // A preview frame is only set up with an exposure and a gain that were set together. That
+  // exposure is the one that was written last.
+  claim if @preview.wanted is some(wanted) { @previews.has(wanted) }
   claim if @preview.set_up is some(set_up) {
-    set_up.settings.exposure == truth.exposure_by(@history.log, @next_gap)
+    @previews.has(set_up.settings)
+      and set_up.settings.exposure == truth.exposure_by(@history.log, @next_gap)
   }
 
   claim @history.last_landing() <= @next_gap and @queue.last_picture <= @next_gap
@@ -131,7 +139,7 @@ spec fn Driver.is_on_track(self) -> Bool { attempts.are_on_track(@queue, @histor
 pub fn Driver.new() -> Driver {
   claim result.history.log == [] and result.queue.submitted == [] and result.queue.reported == 0
   claim result.queue.received == [] and result.next_gap == 0 and result.spill == Spill {}
-  claim result.preview == Preview {}
+  claim result.preview == Preview {} and result.previews == []
 
   Driver {
     history: History.new(),
@@ -139,6 +147,7 @@ pub fn Driver.new() -> Driver {
     preview: Preview {},
     next_gap: 0,
     spill: Spill {},
+    previews: proof_only([]),
   }
 }
 
@@ -162,9 +171,11 @@ pub fn Driver.submit(edit self, settings: Settings, retries: Size = 2) -> Reques
 // counts.
 pub fn Driver.set_preview(edit self, settings: Settings) {
   claim @preview.wanted == settings and identical(@queue, old @queue)
+  claim @previews == old @previews + [settings]
   claim never allocates
   claim never panics
 
+  @previews = proof_only(@previews + [settings])
   @preview.wanted = settings
 }
 
@@ -285,6 +296,11 @@ pub fn Driver.on_gap(edit self, frame: Frame) uses Bus {
   proof viewfinder.plan_serves(@preview, base, @queue, before, @history, frame)
   @preview.set_up = @preview.set_up_by(demand, @history.latest(), frame)
   @next_gap = @spill.landed else (frame + 1)
+
+  // This step keeps the proof quick.
+  prove if @preview.set_up is some(set_up) {
+    set_up.settings.exposure == @history.latest().exposure
+  }
 }
 
 // Returns the label for a frame's image, and settles the request that the frame was booked for.

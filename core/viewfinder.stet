@@ -47,22 +47,31 @@ spec fn sets_up_a_frame(before: State, after: State, queue: Queue, now: Int) -> 
   leaves_free(queue, now + 2)
     and set_up.frame == now + 2
     and truth.exposure_by(after.log, now) == set_up.settings.exposure
-    and set_up.settings == if needs_four_writes { before.preview.set_up?.settings } else { wanted }
+    and if needs_four_writes {
+      shows(after.log, now + 1, set_up.settings)
+    } else {
+      set_up.settings == wanted
+    }
 }
 
 // If frame now + 1 was set up and has its exposure, it gets its gain, even if the preview has been
 // replaced or stopped. Only a request can take that frame, or fill the gap with its own writes.
 spec fn completes_a_frame(before: State, after: State, queue: Queue, now: Int) -> Bool {
   set_up = before.preview.set_up else return true
+  if set_up.frame == now + 1
+      and truth.exposure_by(before.log, now - 1) == set_up.settings.exposure {
+    shows(after.log, now + 1, set_up.settings) or is_displaced(before, after, queue, now)
+  }
+}
+
+// Whether a request took frame now + 1, or took the room for its gain with three writes of its own.
+spec fn is_displaced(before: State, after: State, queue: Queue, now: Int) -> Bool {
   is_gap_filled = not leaves_free(queue, now + 2)
     and truth.focus_by(after.log, now) != truth.focus_by(before.log, now)
     and truth.exposure_by(after.log, now) != truth.exposure_by(before.log, now)
     and truth.frame_length_by(after.log, now) != truth.frame_length_by(before.log, now)
 
-  if set_up.frame == now + 1
-      and truth.exposure_by(before.log, now - 1) == set_up.settings.exposure {
-    shows(after.log, now + 1, set_up.settings) or is_booked(queue, now + 1) or is_gap_filled
-  }
+  is_booked(queue, now + 1) or is_gap_filled
 }
 
 // Whether a frame has the exposure and the gain of these settings.
@@ -96,6 +105,15 @@ pub proof fn plan_serves(
       now,
     )
   }
+}
+
+// After two such gaps, the preview frame that the first one made has both halves of one setting,
+// unless a request displaced it.
+pub proof fn arrives_together(a: State, b: State, c: State, first: Queue, second: Queue, n: Int) {
+  require a.preview.wanted is not none, leaves_free(first, n + 2)
+  require is_served(a, b, first, n), is_served(b, c, second, n + 1)
+  claim b.preview.set_up is some(set_up)
+    and (shows(c.log, n + 2, set_up.settings) or is_displaced(b, c, second, n + 1))
 }
 
 // From any state, three such gaps with no requests give the next frame the preview's exposure and
