@@ -41,9 +41,6 @@ SPEC.md invents the sensor and gives no datasheet, so sensor.stet has one. The o
 - A gap that's repeated, or that a late write or an intact image shows to be over, is ignored.
 - At most 36 requests are under way, counting from the oldest unfinished one, and including those that have failed. Later ones wait, which doesn't use up a retry.
 - There's no limit on waiting requests, and a request can't be canceled.
-- While the preview is on, the gap of frame n makes frame n + 2 a preview frame, unless a request gets that frame or a later one, or is still waiting for one. That includes a request that waits for room, or behind the 36 that are under way.
-- A preview frame gets the exposure and gain that the preview had at that gap, together, even if the preview is then replaced or stopped.
-- The preview's focus is written in the first gap at which no request is waiting or has its frame still ahead.
-- If the preview alone would need four writes, the gain that's due and the focus are sent, and frame n + 2 repeats frame n + 1.
-- A request's writes, and those that put the frames before it at the full rate, go before the preview's. If they fill the gap, the next preview frame goes without its gain. So it does in a gap that's left empty for a request that needs a whole one.
-- A preview's gain waits for its exposure. If that exposure has landed and the gain hasn't, the gain is still wanted until a newer exposure lands, even if the preview has been replaced, so that the frames in between have a pair that was set together. It's dropped once a request takes over, or once the preview is stopped and its last frame has begun.
+- A request that's waiting for room, or behind the 36 that are under way, keeps the preview out like any other.
+- If the oldest request is waiting for a whole gap, nothing is sent in the short one, so the next preview frame goes without its gain.
+- If a preview's exposure has landed and its gain hasn't, the gain is still wanted until a newer exposure lands, even if the preview has been replaced, so that the frames in between have a pair that was set together. It's dropped once a request takes over, or once the preview is stopped and its last frame has begun.
