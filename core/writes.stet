@@ -102,8 +102,10 @@ pub fn send(
 
   var spilled = 0
   for sent in 0..room {
-    // Labels stay true because the log gains only what landed, which changes no earlier frame.
+    // The log gains only what landed.
     invariant history.log == old history.log + truth.landings(Bus.write.calls)
+
+    // That changes no earlier frame, which is why labels stay true.
     invariant every label: Label {
       if label.frame <= frame and truth.is_true_label(label, old history.log) {
         truth.is_true_label(label, history.log)
