@@ -166,6 +166,11 @@ pub fn Driver.submit(edit self, settings: Settings, retries: Size = 2) -> Reques
   @queue.submit(settings, retries)
 }
 
+// Cancels a request, and returns whether it was still unfinished. If so, it gets no picture,
+// nothing more is written for it, and it's reported in its turn as `canceled`. If not, or if
+// there's no such request, nothing changes.
+pub fn Driver.cancel(edit self, request: RequestId) -> Bool { @queue.cancel(request) }
+
 // Starts the preview, or replaces its settings. It runs in the frames that requests don't need,
 // from two frames after the next gap. Only the last call of this or `stop_preview` before a gap
 // counts.

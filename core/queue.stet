@@ -1,7 +1,7 @@
 // Follows each request from its submission to its report.
 //
 // A request waits, is booked for a frame, and then finishes or goes back to waiting. Requests are
-// booked in order, for later and later frames.
+// booked in order, for later and later frames. Canceling one finishes it at once.
 
 import ../sensor { Label, Settings }
 import ./attempts
@@ -23,7 +23,7 @@ pub type Fault =
   | lost          // The image didn't arrive in time.
 
 // A failure has the fault of the last attempt.
-pub type Outcome = captured(Label) | failed(Fault)
+pub type Outcome = captured(Label) | failed(Fault) | canceled
 
 pub data Report { request: RequestId, outcome: Outcome }
 pub data Booking { frame: PlannedFrame, settings: Settings }
@@ -36,13 +36,13 @@ pub spec fn Request.frame(self) -> Int? {
   match @state {
     :booked(frame) => frame
     :finished(:captured(label)) => label.frame
-    :waiting | :finished(:failed(_)) => none
+    :waiting | :finished(:failed(_) | :canceled) => none
   }
 }
 
 // The requests that haven't been reported. Those before `first_open` have finished, and the
-// bookings are between there and `first_waiting`. A request can fail before an earlier one has
-// finished, so there may be finished ones anywhere.
+// bookings are between there and `first_waiting`. A request can fail or be canceled before an
+// earlier one has finished, so there may be finished ones anywhere.
 pub type Queue {
   pub readonly requests: Deque<Request>,
   pub readonly reported: Size,
@@ -132,6 +132,23 @@ pub fn Queue.submit(edit self, settings: Settings, retries: Size) -> RequestId {
 
 pub fn out_of_request_numbers() -> never { panic("there have been 2^56 requests") }
 
+// Finishes a request as canceled, and returns whether it was still unfinished.
+pub fn Queue.cancel(edit self, request: RequestId) -> Bool {
+  at = request - @reported
+  if @requests.get(at)?.state is none | some(:finished(_)) { return false }
+  @requests[at].state = :finished(:canceled)
+  @first_waiting = @first_unfinished(@first_waiting)
+  @first_open = @first_unfinished(@first_open)
+  true
+}
+
+// Returns the position of the first unfinished request from `from` on, or the queue's size.
+fn Queue.first_unfinished(self, from: Size) -> Size {
+  var at = from
+  while @requests.get(at)?.state is some(:finished(_)) { at += 1 }
+  at
+}
+
 // Removes the oldest request and reports on it, if it has finished.
 pub fn Queue.next_report(edit self) -> Report? {
   claim @reported == old @reported + if result is none { 0 } else { 1 }
@@ -187,8 +204,7 @@ pub fn Queue.book(edit self, frame: PlannedFrame) {
   })
 
   @requests[@first_waiting].state = :booked(frame)
-  @first_waiting += 1
-  while @requests.get(@first_waiting)?.state is some(:finished(_)) { @first_waiting += 1 }
+  @first_waiting = @first_unfinished(@first_waiting + 1)
 }
 
 // Returns the booking of the request at a position, if it has one.
@@ -264,7 +280,7 @@ fn fulfills(label: Label, settings: Settings) -> Bool {
     and label.lens == :settled(settings.focus)
 }
 
-// Retries or fails a booked request. So that pictures stay in order, a retry cancels the later
+// Retries or fails a booked request. So that pictures stay in order, a retry undoes the later
 // bookings too, which doesn't use up their retries.
 pub fn Queue.spoil(edit self, at: Size, fault: Fault) {
   require @first_open <= at < @first_waiting
@@ -321,7 +337,5 @@ fn Queue.finish(edit self, at: Size, outcome: Outcome) {
     .with_item_at(at, Request { ..old @requests[at], state: :finished(outcome) })
 
   @requests[at].state = :finished(outcome)
-  while @first_open < @first_waiting and @requests[@first_open].state is :finished(_) {
-    @first_open += 1
-  }
+  @first_open = @first_unfinished(@first_open)
 }

@@ -33,6 +33,7 @@ fn summary(report: Report) -> Text {
   match report.outcome {
     :captured(_) => "request {report.request}"
     :failed(fault) => "request {report.request} failed: {fault}"
+    :canceled => "request {report.request} was canceled"
   }
 }
 

@@ -25,6 +25,7 @@ fn main() {
       match report.outcome {
         :captured(_) => Console.print("  that's request {report.request}")
         :failed(fault) => Console.print("  request {report.request} failed: {fault}")
+        :canceled => Console.print("  request {report.request} was canceled")
       }
     }
   }

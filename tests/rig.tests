@@ -11,6 +11,9 @@ pub data Rig {
   requests: List<Settings> = [],
   outcomes: List<Outcome> = [],
 
+  // The requests whose cancel was answered yes.
+  canceled: Set<Size> = Set(),
+
   // What really exposed each frame that has ended.
   truth: List<Label> = [],
 
@@ -53,6 +56,17 @@ pub fn Rig.submit(edit self, burst: [Settings], retries: Size = 2) {
     expect @driver.submit(settings, retries) == @requests.size
     @requests.push(settings)
   }
+}
+
+pub fn Rig.cancel(edit self, request: Size) -> Bool {
+  is_canceled = @driver.cancel(request)
+  if is_canceled {
+    expect @outcomes.size <= request < @requests.size and not @canceled.has(request)
+    @canceled.add(request)
+  }
+
+  expect @driver.outstanding() == @requests.size - @outcomes.size
+  is_canceled
 }
 
 pub fn Rig.set_preview(edit self, settings: Settings) {
@@ -158,6 +172,7 @@ pub fn Rig.pass_image(edit self, frame: Frame, is_intact: Bool) {
 fn Rig.collect_reports(edit self) {
   while @driver.next_report() is some(report) {
     expect report.request == @outcomes.size
+    expect (report.outcome == :canceled) == @canceled.has(report.request)
     if report.outcome is :captured(label) {
       wanted = @requests[report.request]
       expect label == @truth[label.frame]
