@@ -6,6 +6,7 @@
 import ../sensor { Label, Settings }
 import ./attempts
 import ./registers { PlannedFrame }
+import ./runs { Runs }
 import ./truth
 
 // Requests are numbered from 0, in the order that they were submitted.
@@ -14,6 +15,7 @@ pub type RequestId = Size
 // How many requests may be under way, from the oldest unfinished one on. The handlers visit them
 // all, including those that have failed and can't be reported yet, so this limits their work.
 // It's two bookings for each of the 18 gaps that one can last, so it's only reached after a retry.
+// Canceled requests don't count, since the handlers step over them.
 const window = 36
 
 // Why a frame was no good for the request that it was booked for.
@@ -48,6 +50,7 @@ pub type Queue {
   pub readonly reported: Size,
   pub readonly first_open: Size,
   pub readonly first_waiting: Size,
+  runs: Runs,
 
   // Only proofs can see these: every request, every image, and the frame of the last picture that
   // was reported.
@@ -112,6 +115,7 @@ pub fn Queue.new() -> Queue {
     reported: 0,
     first_open: 0,
     first_waiting: 0,
+    runs: Runs.new(),
     submitted: proof_only([]),
     received: proof_only([]),
     last_picture: proof_only(-1),
@@ -127,6 +131,7 @@ pub fn Queue.submit(edit self, settings: Settings, retries: Size) -> RequestId {
   if request == Size.largest() { out_of_request_numbers() }
   @submitted = proof_only(@submitted + [settings])
   @requests.push_back(Request { settings, retries_left: retries, state: :waiting })
+  @runs.push_back()
   request
 }
 
@@ -136,17 +141,22 @@ pub fn out_of_request_numbers() -> never { panic("there have been 2^56 requests"
 pub fn Queue.cancel(edit self, request: RequestId) -> Bool {
   at = request - @reported
   if @requests.get(at)?.state is none | some(:finished(_)) { return false }
+  next = @next_unfinished(at)
   @requests[at].state = :finished(:canceled)
-  @first_waiting = @first_unfinished(@first_waiting)
-  @first_open = @first_unfinished(@first_open)
+  @runs.cancel(at)
+  if at == @first_open { @first_open = next }
+  if at == @first_waiting { @first_waiting = next }
   true
 }
 
-// Returns the position of the first unfinished request from `from` on, or the queue's size.
-fn Queue.first_unfinished(self, from: Size) -> Size {
-  var at = from
-  while @requests.get(at)?.state is some(:finished(_)) { at += 1 }
-  at
+// Returns the position of the next request that isn't canceled, or the queue's size.
+pub fn Queue.after(self, at: Size) -> Size { @runs.after(at) }
+
+// Returns the position of the next request that hasn't finished, or the queue's size.
+fn Queue.next_unfinished(self, at: Size) -> Size {
+  var next = @after(at)
+  while @requests.get(next)?.state is some(:finished(_)) { next = @after(next) }
+  next
 }
 
 // Removes the oldest request and reports on it, if it has finished.
@@ -172,14 +182,27 @@ pub fn Queue.next_report(edit self) -> Report? {
   @first_open -= 1
   @first_waiting -= 1
   @requests.pop_front()
+  @runs.pop_front()
   @reported += 1
   Report { request: @reported - 1, outcome }
 }
 
 // Returns the settings of the request that's to be booked next, if there's one in the window.
 pub fn Queue.next_waiting(self) -> Settings? {
-  if @first_waiting - @first_open >= window { return none }
-  @requests.get(@first_waiting)?.settings
+  request = try @requests.get(@first_waiting)
+  if @is_window_full() { none } else { request.settings }
+}
+
+fn Queue.is_window_full(self) -> Bool {
+  if @first_waiting - @first_open < window { return false }
+  if @runs.is_clear() { return true }
+  var at = @first_open, under_way = 0
+  while at < @first_waiting {
+    under_way += 1
+    at = @after(at)
+  }
+
+  under_way >= window
 }
 
 // Whether any request is waiting for a frame, in the window or past it.
@@ -203,8 +226,9 @@ pub fn Queue.book(edit self, frame: PlannedFrame) {
     state: :booked(frame),
   })
 
+  next = @next_unfinished(@first_waiting)
   @requests[@first_waiting].state = :booked(frame)
-  @first_waiting = @first_unfinished(@first_waiting + 1)
+  @first_waiting = next
 }
 
 // Returns the booking of the request at a position, if it has one.
@@ -228,8 +252,15 @@ pub fn Queue.last_booking(self, limit: Int = Int.max_value()) -> Booking? {
     }
   }
 
-  for at in reverse @first_open..@first_waiting {
-    if @booking(at) is some(booking) and booking.frame <= limit { return booking }
+  var at = @first_waiting
+  while at > @first_open {
+    at -= 1
+    request = @requests[at]
+    match request.state {
+      :booked(frame) if frame <= limit => return Booking { frame, settings: request.settings }
+      :finished(:canceled) => at = @runs.before(at + 1) + 1
+      else => {}
+    }
   }
 
   none
@@ -245,21 +276,18 @@ pub fn Queue.receive(edit self, label: Label, is_intact: Bool) {
   }
 
   @received = proof_only(@received + [Image { label, is_intact }])
-  for at in @first_open..@first_waiting {
+  while @booking(@first_open) is some(booking) {
     invariant attempts.oldest_keeps_its_place(old self, self)
-    invariant at <= @first_open or @first_waiting <= at
-    invariant @requests.size == old @requests.size and @first_waiting <= old @first_waiting
+    invariant @requests.size == old @requests.size
     invariant every other, was in (old @requests).items() {
       attempts.is_fair(was, @requests[other], attempts.fault_in_image(was, label, is_intact))
         and if @requests[other].state is :booked(_) { @requests[other] == was }
     }
 
-    invariant every other in 0..at { @requests[other].state is not :booked(_) }
-
-    booking = @booking(at) else continue
+    at = @first_open
 
     // This step keeps the proof quick.
-    prove at == @first_open and @requests[at] == (old @requests)[at]
+    prove @requests[at] == (old @requests)[at]
     if booking.frame > label.frame { return }
     if booking.frame < label.frame {
       @spoil(at, :lost)
@@ -306,7 +334,8 @@ pub fn Queue.spoil(edit self, at: Size, fault: Fault) {
   if @requests[at].retries_left == 0 { return @finish(at, :failed(fault)) }
   @requests[at].retries_left -= 1
   spec before = @requests.items()
-  for later in at..@first_waiting {
+  var later = at
+  while later < @first_waiting {
     invariant every other in 0..before.size {
       @requests[other]
         == if at <= other < later and before[other].state is :booked(_) {
@@ -317,6 +346,7 @@ pub fn Queue.spoil(edit self, at: Size, fault: Fault) {
     }
 
     if @requests[later].state is :booked(_) { @requests[later].state = :waiting }
+    later = @runs.after(later)
   }
 
   @first_waiting = at
@@ -336,6 +366,7 @@ fn Queue.finish(edit self, at: Size, outcome: Outcome) {
   claim @requests.items() == (old @requests).items()
     .with_item_at(at, Request { ..old @requests[at], state: :finished(outcome) })
 
+  next = @next_unfinished(at)
   @requests[at].state = :finished(outcome)
-  @first_open = @first_unfinished(@first_open)
+  if at == @first_open { @first_open = next }
 }

@@ -2,6 +2,7 @@ import random
 
 // Checks every step that can be taken against a plain search of the flags.
 fn expect_same(runs: Runs, is_canceled: [Bool]) {
+  expect runs.is_clear() == not is_canceled.has(true)
   for at in 0..=is_canceled.size {
     if is_canceled.get(at) == true { continue }
     expect runs.before(at) == (is_canceled[..at].find_last_where(flag => not flag) else -1)

@@ -61,7 +61,8 @@ pub fn review(edit queue: Queue, history: History, now: Frame) {
   claim never allocates
   claim never panics
 
-  for at in queue.first_open..queue.first_waiting {
+  var at = queue.first_open
+  while at < queue.first_waiting {
     invariant every other, was in (old queue.requests).items() {
       fault = attempts.fault_at_gap(was, history.log, now)
       attempts.is_fair(was, queue.requests[other], fault)
@@ -70,12 +71,15 @@ pub fn review(edit queue: Queue, history: History, now: Frame) {
         }
     }
 
-    booking = queue.booking(at) else continue
-    if now >= booking.frame + image_deadline {
-      queue.spoil(at, :lost)
-    } else if not is_reachable(history, booking.frame, booking.settings, now) {
-      queue.spoil(at, :missed_write)
+    if queue.booking(at) is some(booking) {
+      if now >= booking.frame + image_deadline {
+        queue.spoil(at, :lost)
+      } else if not is_reachable(history, booking.frame, booking.settings, now) {
+        queue.spoil(at, :missed_write)
+      }
     }
+
+    at = queue.after(at)
   }
 }
 

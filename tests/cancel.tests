@@ -124,3 +124,15 @@ test "a canceled request's lens isn't stopped in passing for the very next frame
   rig.finish()
   expect rig.picture_frames() == [3]
 }
+
+test "canceled requests don't count toward the 36 that may be under way" {
+  count = each(34, 35, 36, 100)
+  var rig = Rig { image_lag: each(0, 12) }
+  for _ in 0..40 { rig.submit([a] + List.filled(count, b)) }
+  for request, settings in copy rig.requests {
+    if settings == b { expect rig.cancel(request) }
+  }
+
+  rig.finish()
+  expect rig.picture_frames() == List.filled_by(40, picture => picture + 2)
+}
