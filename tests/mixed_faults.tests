@@ -15,6 +15,9 @@ const focuses: [u16] = [0, 256, 1023]
 // A bit of a frame's number.
 type Bit = Int where 0 <= it < 56
 
+// A cancel counts back from the first number that hasn't been given out.
+type Age = Int where 0 <= it < 8
+
 type Trouble =
   | bad_write(Delivery)
   | skip_gap
@@ -29,6 +32,7 @@ type Step =
   | submit_familiar(Choice, Choice, Choice)
   | set_preview(Choice, Choice, Choice)
   | stop_preview
+  | cancel(Age)
   | run(Choice)
   | run_with_images_first
   | trouble(Trouble)
@@ -43,6 +47,7 @@ fn Rig.perform(edit self, step: Step, retries: Size) {
     :set_preview(exposure, gain, focus) =>
       @set_preview(shot(exposures[exposure], gains[gain], focuses[focus]))
     :stop_preview => @stop_preview()
+    :cancel(age) => _ = @cancel(max(@requests.size - age, 0))
     :run(more) => for _ in 0..=more { @step() }
     :run_with_images_first => {
       frame = @chip.run_to_gap()
@@ -89,7 +94,7 @@ test "every request is reported, whatever goes wrong" (
 
 test "one fault costs a request at most one retry" (steps: List<Step>, lag: Lag) {
   rig = play(steps, lag, retries: steps.count(step => step is :trouble(_)))
-  expect rig.picture_frames().size == rig.requests.size
+  expect rig.picture_frames().size == rig.requests.size - rig.canceled.size
 }
 
 // After each step, one of two rigs gets an extra image, some way above the current frame.
@@ -172,4 +177,46 @@ test "whatever goes wrong, a preview's new gain only shows with its own exposure
       expect rig.previews.any(set => set.exposure == image.exposure and set.gain == image.gain)
     }
   }
+}
+
+// Returns a long run with more requests than the sensor can take, some of which are canceled.
+fn cancel_steps(seed: u64) -> List<Step> {
+  var rng = random.new(seed), steps = List<Step>()
+  for step in preview_steps(seed, has_requests: true)[..150] {
+    steps.push(step)
+    if rng.below(3) == 0 { steps.push(:submit_familiar(rng.below(3), rng.below(3), 0)) }
+    if rng.below(3) == 0 { steps.push(:cancel(rng.below(8))) }
+  }
+
+  steps
+}
+
+test "a long run with cancels keeps every rule" (seed: u64, lag: Lag, retries: Choice) {
+  rig = play(cancel_steps(seed), lag, retries)
+  expect rig.outcomes.size == rig.requests.size
+}
+
+// After each request, one of two rigs gets up to 49 more, and cancels them in any order.
+test "requests that are canceled before a gap change no write, label or other report" (
+  seed: u64,
+  lag: Lag,
+  retries: Choice,
+) {
+  steps = cancel_steps(seed).filter(step => step is not :cancel(_))
+  var rng = random.new(seed), rig = Rig { image_lag: lag }
+  for step in steps {
+    rig.perform(step, retries)
+    if step is not :submit_familiar(_, _, _) { continue }
+    var extras = List.filled_by(rng.below(2) * rng.below(50), at => rig.requests.size + at)
+    rig.submit(List.filled(extras.size, shot(20_000, 99, 700)))
+    rng.shuffle(edit extras)
+    for request in extras { expect rig.cancel(request) }
+  }
+
+  rig.finish()
+  plain = play(steps, lag, retries)
+
+  expect rig.writes == plain.writes
+  expect rig.labels == plain.labels
+  expect rig.outcomes.filter(outcome => outcome != :canceled) == plain.outcomes
 }

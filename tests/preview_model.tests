@@ -1,14 +1,16 @@
-// Compares the driver with a plain model of the preview's rules, when nothing goes wrong. The model
-// decides frames and not writes, and shares no code with the driver.
+// Compares the driver with a plain model of the rules for the preview and for canceling, when
+// nothing goes wrong. The model decides frames and not writes, and shares no code with the driver.
 
 import random
 import ../sensor { Label, Settings }
 import ./rig { Rig, shot }
 
+data Request { number: Size, settings: Settings }
+
 data Model {
   preview: Settings? = none,
-  waiting: Deque<Settings> = Deque(),
-  pictures: Map<Int, Settings> = Map(),
+  waiting: Deque<Request> = Deque(),
+  pictures: Map<Int, Request> = Map(),
 
   // The gain that each preview frame was set up with.
   preview_gains: Map<Int, Int> = Map(),
@@ -27,7 +29,8 @@ fn Model.last_picture(self) -> Int { @pictures.keys().last() else -1 }
 // Returns the frame that a request gets in gap n, or none if it has to wait.
 fn Model.frame_for(self, request: Settings, n: Int) -> Int? {
   last = @last_picture()
-  if last > n + 1 or (last == n + 1 and @pictures.get(last)?.focus != request.focus) { return none }
+  if last > n + 1 { return none }
+  if last == n + 1 and @pictures.get(last)?.settings.focus != request.focus { return none }
   distance = (Int(request.focus) - @lens[n + 1]).abs()
   is_ready = @exposures[n + 1] == request.exposure and distance == 0 and @focus == request.focus
   if last <= n and is_ready { n + 1 } else { n + 1 + max(distance.ceil_div(256), 1) }
@@ -37,16 +40,16 @@ fn Model.frame_for(self, request: Settings, n: Int) -> Int? {
 fn Model.gap(edit self) {
   n = @gains.size - 1
   old_focus = @focus
-  while @waiting.first() is some(request) and @frame_for(request, n) is some(frame) {
+  while @waiting.first() is some(request) and @frame_for(request.settings, n) is some(frame) {
     @pictures[frame] = request
-    @focus = request.focus
+    @focus = request.settings.focus
     @waiting.pop_front()
   }
 
   preview = if @waiting.is_empty() and @last_picture() < n + 2 { @preview } else { none }
   var exposure = min(@exposures[n + 1], 3325), gain = @preview_gains.get(n + 1) else @gains[n]
-  if @pictures.get(n + 1) is some(picture) { gain = picture.gain }
-  if @pictures.get(n + 2) is some(picture) { exposure = picture.exposure }
+  if @pictures.get(n + 1) is some(picture) { gain = picture.settings.gain }
+  if @pictures.get(n + 2) is some(picture) { exposure = picture.settings.exposure }
   if preview is some(settings) {
     exposure = settings.exposure
     @preview_gains[n + 2] = settings.gain
@@ -68,6 +71,14 @@ fn Model.gap(edit self) {
   @lens.push(@focus.clamp(@lens[n + 1] - 256, @lens[n + 1] + 256))
 }
 
+// Forgets a request, unless its image has come. What's been decided for its frame stays.
+fn Model.cancel(edit self, number: Size, images: Size) -> Bool {
+  before = @waiting.size + @pictures.size
+  @waiting.retain(request => request.number != number)
+  @pictures.retain((frame, request) => request.number != number or frame < images)
+  @waiting.size + @pictures.size < before
+}
+
 fn Model.label(self, frame: Size) -> Label {
   (start, end) = (sensor.Focus(@lens[frame]), sensor.Focus(@lens[frame + 1]))
   Label {
@@ -79,7 +90,9 @@ fn Model.label(self, frame: Size) -> Label {
   }
 }
 
-type Step = set_preview(Settings) | stop_preview | submit(Settings) | gap
+// A cancel counts back from the first number that hasn't been given out.
+type Age = Int where 0 <= it < 8
+type Step = set_preview(Settings) | stop_preview | submit(Settings) | cancel(Age) | gap
 
 fn compare(steps: [Step], image_lag: Size) {
   var rig = Rig { image_lag }, model = Model {}
@@ -94,8 +107,12 @@ fn compare(steps: [Step], image_lag: Size) {
         model.preview = none
       }
       :submit(settings) => {
+        model.waiting.push_back(Request { number: rig.requests.size, settings })
         rig.submit([settings], retries: 0)
-        model.waiting.push_back(settings)
+      }
+      :cancel(age) => {
+        number = max(rig.requests.size - age, 0)
+        expect rig.cancel(number) == model.cancel(number, rig.images_handled)
       }
       :gap => {
         rig.step()
@@ -105,7 +122,7 @@ fn compare(steps: [Step], image_lag: Size) {
   }
 
   for image in rig.truth { expect image == model.label(image.frame) }
-  expect rig.picture_frames().size == rig.requests.size
+  expect rig.picture_frames().size == rig.requests.size - rig.canceled.size
   expect rig.picture_frames().map(frame => Int(frame)) == model.pictures.keys()
 }
 
@@ -128,6 +145,21 @@ test "every frame of a long, busy run is as the model says" (seed: u64, lag: Lag
       0..=5 => :set_preview(familiar_shot(edit rng))
       6 => :stop_preview
       7..=8 => :submit(familiar_shot(edit rng))
+      else => :gap
+    })
+  }
+
+  compare(steps, lag)
+}
+
+test "every frame of a long run with many cancels is as the model says" (seed: u64, lag: Lag) {
+  var rng = random.new(seed), steps = List<Step>()
+  for _ in 0..300 {
+    steps.push(match rng.below(20) {
+      0..=1 => :set_preview(familiar_shot(edit rng))
+      2 => :stop_preview
+      3..=7 => :submit(familiar_shot(edit rng))
+      8..=12 => :cancel(rng.below(8))
       else => :gap
     })
   }
