@@ -42,6 +42,7 @@ pub unique type Driver {
 }
   // The claims below refer to these values, so no other method may change them.
   claim every pub method except [submit] { @queue.submitted == old @queue.submitted }
+  claim every pub method except [cancel] { @queue.canceled == old @queue.canceled }
   claim every pub method except [next_report] { @queue.reported == old @queue.reported }
   claim every pub method except [next_report] { @queue.last_picture == old @queue.last_picture }
   claim every pub method except [on_gap] { @history.log == old @history.log }
@@ -139,7 +140,7 @@ spec fn Driver.is_on_track(self) -> Bool { attempts.are_on_track(@queue, @histor
 pub fn Driver.new() -> Driver {
   claim result.history.log == [] and result.queue.submitted == [] and result.queue.reported == 0
   claim result.queue.received == [] and result.next_gap == 0 and result.spill == Spill {}
-  claim result.preview == Preview {} and result.previews == []
+  claim result.preview == Preview {} and result.previews == [] and result.queue.canceled == []
 
   Driver {
     history: History.new(),
@@ -169,7 +170,26 @@ pub fn Driver.submit(edit self, settings: Settings, retries: Size = 2) -> Reques
 // Cancels a request, and returns whether it was still unfinished. If so, it gets no picture,
 // nothing more is written for it, and it's reported in its turn as `canceled`. If not, or if
 // there's no such request, nothing changes.
-pub fn Driver.cancel(edit self, request: RequestId) -> Bool { @queue.cancel(request) }
+pub fn Driver.cancel(edit self, request: RequestId) -> Bool {
+  spec at = request - old @queue.reported
+  spec requests = old @queue.requests.items()
+
+  // It's yes for just the unfinished requests, and a no changes nothing.
+  claim result == (0 <= at < requests.size and requests[at].state is not :finished(_))
+  claim if not result { identical(self, old self) }
+  claim @queue.canceled == old @queue.canceled + if result { [request] } else { [] }
+
+  // The request gives up its frame, and every other keeps its own frame and its retries.
+  claim @queue.requests.size == requests.size
+  claim if result { @queue.requests[at].is_canceled() }
+  claim every other, was in requests { other == at or @queue.requests[other] == was }
+
+  claim never allocates
+  claim never panics
+  claim terminates
+
+  @queue.cancel(request)
+}
 
 // Starts the preview, or replaces its settings. It runs in the frames that requests don't need,
 // from two frames after the next gap. Only the last call of this or `stop_preview` before a gap
@@ -385,6 +405,11 @@ pub fn Driver.next_report(edit self) -> Report? {
     result?.outcome == outcome and @queue.requests.items() == requests[1..]
   } else {
     result is none and @queue.requests.items() == requests
+  }
+
+  // It says `canceled` exactly if a cancel of the request was answered yes. None can be after this.
+  claim if result is some(report) {
+    (report.outcome == :canceled) == @queue.canceled.has(report.request)
   }
 
   // A picture is an intact image that was really exposed with its request's settings.

@@ -7,6 +7,7 @@ import ../sensor { Label, Settings }
 import ./attempts
 import ./registers { PlannedFrame }
 import ./runs { Runs }
+import ./standing
 import ./truth
 
 // Requests are numbered from 0, in the order that they were submitted.
@@ -42,6 +43,8 @@ pub spec fn Request.frame(self) -> Int? {
   }
 }
 
+pub spec fn Request.is_canceled(self) -> Bool { @state is :finished(:canceled) }
+
 // The requests that haven't been reported. Those before `first_open` have finished, and the
 // bookings are between there and `first_waiting`. A request can fail or be canceled before an
 // earlier one has finished, so there may be finished ones anywhere.
@@ -52,9 +55,10 @@ pub type Queue {
   pub readonly first_waiting: Size,
   runs: Runs,
 
-  // Only proofs can see these: every request, every image, and the frame of the last picture that
-  // was reported.
+  // Only proofs can see these: every request, every cancel that was answered yes, every image, and
+  // the frame of the last picture that was reported.
   pub readonly submitted: ProofOnly<List<Settings>>,
+  pub readonly canceled: ProofOnly<List<RequestId>>,
   pub readonly received: ProofOnly<List<Image>>,
   pub readonly last_picture: ProofOnly<Int>,
 } where first_open <= first_waiting <= requests.size
@@ -75,10 +79,18 @@ pub type Queue {
     }
   }
 
-  // Nothing past the window has been started.
-  claim @first_waiting <= @first_open + window
+  // A request ends as canceled exactly if its cancel was answered yes.
+  claim every request in @canceled { request < @submitted.size }
+  claim @runs.count() == @requests.size
   claim every at in 0..@requests.size {
-    if at >= @first_open + window { @requests[at].state == :waiting }
+    @requests[at].is_canceled() == standing.was_canceled(@canceled, @reported + at)
+      and @requests[at].is_canceled() == @runs.has(at)
+  }
+
+  // Nothing past the window has been started.
+  claim @open_before(@first_waiting) <= window
+  claim every at in 0..@requests.size {
+    if @open_before(at) >= window { @requests[at].state is :waiting | :finished(:canceled) }
   }
 
   // Later requests have later frames.
@@ -94,6 +106,11 @@ pub type Queue {
     }
   }
 
+// Counts the requests from the oldest unfinished one up to a position, apart from canceled ones.
+pub spec fn Queue.open_before(self, at: Int) -> Int {
+  standing.between(@canceled, @reported + @first_open, @reported + at)
+}
+
 // Whether every picture so far, reported or not, was taken in this frame or before it.
 pub spec fn Queue.has_no_picture_after(self, frame: Int) -> Bool {
   @last_picture <= frame and every image in @received { image.label.frame <= frame }
@@ -108,7 +125,7 @@ pub spec fn is_picture_for(label: Label, wanted: Settings, received: [Image]) ->
 
 pub fn Queue.new() -> Queue {
   claim result.submitted == [] and result.received == [] and result.reported == 0
-  claim result.last_picture == -1
+  claim result.last_picture == -1 and result.canceled == []
 
   Queue {
     requests: Deque(),
@@ -117,6 +134,7 @@ pub fn Queue.new() -> Queue {
     first_waiting: 0,
     runs: Runs.new(),
     submitted: proof_only([]),
+    canceled: proof_only([]),
     received: proof_only([]),
     last_picture: proof_only(-1),
   }
@@ -139,23 +157,71 @@ pub fn out_of_request_numbers() -> never { panic("there have been 2^56 requests"
 
 // Finishes a request as canceled, and returns whether it was still unfinished.
 pub fn Queue.cancel(edit self, request: RequestId) -> Bool {
+  spec position = request - old @reported
+  spec was = (old @requests).items().get(position)
+  claim result == (was is some(open) and open.state is not :finished(_))
+  claim if result and was is some(open) {
+    @canceled == old @canceled + [request]
+      and @requests.items() == (old @requests).items()
+        .with_item_at(position, Request { ..open, state: :finished(:canceled) })
+      and if position == old @first_open {
+        @first_open > position
+      } else {
+        @first_open == old @first_open
+      }
+  } else {
+    identical(self, old self)
+  }
+
   at = request - @reported
   if @requests.get(at)?.state is none | some(:finished(_)) { return false }
   next = @next_unfinished(at)
   @requests[at].state = :finished(:canceled)
   @runs.cancel(at)
+  @canceled = proof_only(@canceled + [request])
   if at == @first_open { @first_open = next }
   if at == @first_waiting { @first_waiting = next }
+  prove every to in 0..=@requests.size { @open_before(to) <= (old self).open_before(to) } by {
+    standing.only_shrinks(
+      old @canceled,
+      @canceled,
+      @reported + old @first_open,
+      @reported + @first_open,
+      @reported + to,
+    )
+  }
+
+  proof window_holds(@canceled, @reported, @first_open, @first_waiting)
   true
 }
 
 // Returns the position of the next request that isn't canceled, or the queue's size.
-pub fn Queue.after(self, at: Size) -> Size { @runs.after(at) }
+pub fn Queue.after(self, at: Size) -> Size {
+  proved require at < @requests.size and not @requests[at].is_canceled()
+  claim at < result <= @requests.size
+  claim every between in at + 1..result { @requests[between].is_canceled() }
+  claim result == @requests.size or not @requests[result].is_canceled()
+
+  @runs.after(at)
+}
 
 // Returns the position of the next request that hasn't finished, or the queue's size.
 fn Queue.next_unfinished(self, at: Size) -> Size {
+  proved require at < @requests.size and not @requests[at].is_canceled()
+  claim at < result <= @requests.size
+  claim every between in at + 1..result { @requests[between].state is :finished(_) }
+  claim result == @requests.size or @requests[result].state is not :finished(_)
+
   var next = @after(at)
-  while @requests.get(next)?.state is some(:finished(_)) { next = @after(next) }
+  while @requests.get(next)?.state is some(:finished(_)) {
+    invariant at < next <= @requests.size
+    invariant next == @requests.size or not @requests[next].is_canceled()
+    invariant every between in at + 1..next { @requests[between].state is :finished(_) }
+    decreases @requests.size - next
+
+    next = @after(next)
+  }
+
   next
 }
 
@@ -168,6 +234,10 @@ pub fn Queue.next_report(edit self) -> Report? {
       and if report.outcome is :captured(label) {
         is_picture_for(label, @submitted[report.request], @received)
       }
+  }
+
+  claim if result is some(report) {
+    (report.outcome == :canceled) == @canceled.has(report.request)
   }
 
   claim if result is some(report) and report.outcome is :captured(label) {
@@ -189,17 +259,42 @@ pub fn Queue.next_report(edit self) -> Report? {
 
 // Returns the settings of the request that's to be booked next, if there's one in the window.
 pub fn Queue.next_waiting(self) -> Settings? {
+  // Canceled requests take up none of the window.
+  claim result
+    == if @has_waiting() and @open_before(@first_waiting) < window {
+      @requests[@first_waiting].settings
+    } else {
+      none
+    }
+
   request = try @requests.get(@first_waiting)
   if @is_window_full() { none } else { request.settings }
 }
 
 fn Queue.is_window_full(self) -> Bool {
+  claim result == (@open_before(@first_waiting) >= window)
+
   if @first_waiting - @first_open < window { return false }
-  if @runs.is_clear() { return true }
+  if @runs.is_clear() {
+    proof standing.counts_all(@canceled, @reported + @first_open, @reported + @first_waiting)
+    return true
+  }
+
   var at = @first_open, under_way = 0
   while at < @first_waiting {
+    invariant @first_open <= at <= @first_waiting and under_way == @open_before(at)
+    invariant at == @requests.size or not @requests[at].is_canceled()
+    decreases @first_waiting - at
+
+    next = @after(at)
+    proof standing.ignores_a_run(
+      @canceled,
+      @reported + @first_open,
+      @reported + at + 1,
+      @reported + next,
+    )
     under_way += 1
-    at = @after(at)
+    at = next
   }
 
   under_way >= window
@@ -214,7 +309,7 @@ pub fn Queue.is_stalled(self) -> Bool { @first_open == @first_waiting < @request
 // Books the request that `next_waiting` gave.
 pub fn Queue.book(edit self, frame: PlannedFrame) {
   require @first_waiting < @requests.size
-  proved require @first_waiting < @first_open + window
+  proved require @open_before(@first_waiting) < window
   proved require @has_no_picture_after(frame - 1)
   proved require every at in 0..@requests.size {
     if @requests[at].state is :booked(earlier) { earlier < frame }
@@ -229,6 +324,7 @@ pub fn Queue.book(edit self, frame: PlannedFrame) {
   next = @next_unfinished(@first_waiting)
   @requests[@first_waiting].state = :booked(frame)
   @first_waiting = next
+  proof window_holds(@canceled, @reported, @first_open, @first_waiting)
 }
 
 // Returns the booking of the request at a position, if it has one.
@@ -254,6 +350,14 @@ pub fn Queue.last_booking(self, limit: Int = Int.max_value()) -> Booking? {
 
   var at = @first_waiting
   while at > @first_open {
+    invariant @first_open <= at <= @first_waiting
+    invariant at == @requests.size or not @requests[at].is_canceled() or not @runs.has(at - 1)
+    invariant every later in at..@requests.size {
+      if @requests[later].state is :booked(frame) { frame > limit }
+    }
+
+    decreases at
+
     at -= 1
     request = @requests[at]
     match request.state {
@@ -283,6 +387,8 @@ pub fn Queue.receive(edit self, label: Label, is_intact: Bool) {
       attempts.is_fair(was, @requests[other], attempts.fault_in_image(was, label, is_intact))
         and if @requests[other].state is :booked(_) { @requests[other] == was }
     }
+
+    decreases @first_waiting - @first_open
 
     at = @first_open
 
@@ -336,6 +442,7 @@ pub fn Queue.spoil(edit self, at: Size, fault: Fault) {
   spec before = @requests.items()
   var later = at
   while later < @first_waiting {
+    invariant at <= later <= @first_waiting and (later == before.size or not @runs.has(later))
     invariant every other in 0..before.size {
       @requests[other]
         == if at <= other < later and before[other].state is :booked(_) {
@@ -345,16 +452,20 @@ pub fn Queue.spoil(edit self, at: Size, fault: Fault) {
         }
     }
 
+    decreases @first_waiting - later
+
     if @requests[later].state is :booked(_) { @requests[later].state = :waiting }
     later = @runs.after(later)
   }
 
   @first_waiting = at
+  proof window_holds(@canceled, @reported, @first_open, @first_waiting)
 }
 
 fn Queue.finish(edit self, at: Size, outcome: Outcome) {
   require at < @first_waiting
   proved require @requests[at].state is :booked(_)
+  proved require outcome != :canceled
   proved require if outcome is :captured(label) {
     at == @first_open
       and @requests[at].state == :booked(label.frame)
@@ -369,4 +480,27 @@ fn Queue.finish(edit self, at: Size, outcome: Outcome) {
   next = @next_unfinished(at)
   @requests[at].state = :finished(outcome)
   if at == @first_open { @first_open = next }
+  prove every to in 0..=@requests.size { @open_before(to) <= (old self).open_before(to) } by {
+    standing.only_shrinks(
+      @canceled,
+      @canceled,
+      @reported + old @first_open,
+      @reported + @first_open,
+      @reported + to,
+    )
+  }
+}
+
+// If no request before `end` was started past the window, then those requests fit in it.
+proof fn window_holds(canceled: [Size], reported: Int, open: Int, end: Int) {
+  require open <= end
+  require every at in open..end {
+    standing.was_canceled(canceled, reported + at)
+      or standing.between(canceled, reported + open, reported + at) < window
+  }
+
+  claim standing.between(canceled, reported + open, reported + end) <= window
+  decreases end - open
+
+  if end > open { window_holds(canceled, reported, open, end - 1) }
 }

@@ -5,19 +5,53 @@
 // ones have that run's length, and those in between have some length other than 0.
 //
 // No position from `clear_from` on is canceled, so a queue without cancels needn't read a length.
-pub type Runs { lengths: Deque<Size>, clear_from: Size }
+pub type Runs { lengths: Deque<Size>, clear_from: Size } where clear_from <= lengths.size
+  claim every at in @clear_from..@lengths.size { @lengths[at] == 0 }
+  claim every at in 0..@lengths.size {
+    if @has(at) and not @has(at - 1) { @is_run(at, at + @lengths[at]) }
+  }
+
+  claim every at in 0..@lengths.size {
+    if @has(at) and not @has(at + 1) { @is_run(at + 1 - @lengths[at], at + 1) }
+  }
+
+pub spec fn Runs.count(self) -> Int { @lengths.size }
+
+// Whether a position is canceled.
+pub spec fn Runs.has(self, at: Int) -> Bool { 0 <= at < @lengths.size and @lengths[at] > 0 }
+
+// Whether the positions from `first` up to `end` are canceled, and those on either side aren't.
+pub spec fn Runs.is_run(self, first: Int, end: Int) -> Bool {
+  0 <= first <= end <= @lengths.size
+    and not @has(first - 1)
+    and not @has(end)
+    and every at in first..end { @has(at) }
+}
 
 pub fn Runs.new() -> Runs { Runs { lengths: Deque(), clear_from: 0 } }
 
 // Whether no position is canceled.
-pub fn Runs.is_clear(self) -> Bool { @clear_from == 0 }
+pub fn Runs.is_clear(self) -> Bool {
+  claim if result {
+    every at in 0..@count() { not @has(at) }
+  }
+
+  @clear_from == 0
+}
 
 // Adds a position at the end, which isn't canceled.
-pub fn Runs.push_back(edit self) { @lengths.push_back(0) }
+pub fn Runs.push_back(edit self) {
+  claim @count() == (old self).count() + 1
+  claim every at in 0..@count() { @has(at) == (old self).has(at) }
+
+  @lengths.push_back(0)
+}
 
 // Removes the first position, so that the others each move down by one.
 pub fn Runs.pop_front(edit self) {
-  require @lengths.size > 0
+  proved require @count() > 0
+  claim @count() == (old self).count() - 1
+  claim every at in 0..@count() { @has(at) == (old self).has(at + 1) }
 
   rest = @lengths[0] - 1
   @lengths.pop_front()
@@ -30,7 +64,9 @@ pub fn Runs.pop_front(edit self) {
 
 // Cancels a position, which joins the runs on either side of it.
 pub fn Runs.cancel(edit self, at: Size) {
-  require at < @lengths.size
+  proved require at < @count() and not @has(at)
+  claim @count() == (old self).count()
+  claim every other in 0..@count() { @has(other) == (other == at or (old self).has(other)) }
 
   first = @before(at) + 1
   end = @after(at)
@@ -40,11 +76,19 @@ pub fn Runs.cancel(edit self, at: Size) {
   @lengths[end - 1] = end - first
 }
 
-// Returns the next position that isn't canceled, or the size. `at` mustn't be canceled itself.
+// Returns the next position that isn't canceled, or the size.
 pub fn Runs.after(self, at: Size) -> Size {
+  proved require at < @count() and not @has(at)
+  claim @is_run(at + 1, result)
+
   next = at + 1
   if next < @clear_from { next + @lengths[next] } else { next }
 }
 
-// Returns the previous position that isn't canceled, or -1. `at` mustn't be canceled itself.
-pub fn Runs.before(self, at: Size) -> Int { at - 1 - (@lengths.get(at - 1) else 0) }
+// Returns the previous position that isn't canceled, or -1.
+pub fn Runs.before(self, at: Size) -> Int {
+  proved require at <= @count() and not @has(at)
+  claim @is_run(result + 1, at)
+
+  at - 1 - (@lengths.get(at - 1) else 0)
+}

@@ -63,6 +63,11 @@ pub fn review(edit queue: Queue, history: History, now: Frame) {
 
   var at = queue.first_open
   while at < queue.first_waiting {
+    invariant queue.requests.size == old queue.requests.size
+      and queue.canceled == old queue.canceled
+    invariant attempts.oldest_keeps_its_place(old queue, queue)
+    invariant at == queue.requests.size
+      or (at < queue.requests.size and not queue.requests[at].is_canceled())
     invariant every other, was in (old queue.requests).items() {
       fault = attempts.fault_at_gap(was, history.log, now)
       attempts.is_fair(was, queue.requests[other], fault)
@@ -70,6 +75,8 @@ pub fn review(edit queue: Queue, history: History, now: Frame) {
           queue.requests[other] == was and (other >= at or fault is none)
         }
     }
+
+    decreases queue.requests.size - at
 
     if queue.booking(at) is some(booking) {
       if now >= booking.frame + image_deadline {
