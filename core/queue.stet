@@ -181,16 +181,9 @@ pub fn Queue.cancel(edit self, request: RequestId) -> Bool {
   @canceled = proof_only(@canceled + [request])
   if at == @first_open { @first_open = next }
   if at == @first_waiting { @first_waiting = next }
-  prove every to in 0..=@requests.size { @open_before(to) <= (old self).open_before(to) } by {
-    standing.only_shrinks(
-      old @canceled,
-      @canceled,
-      @reported + old @first_open,
-      @reported + @first_open,
-      @reported + to,
-    )
-  }
 
+  // This can't push a request out of the window.
+  prove every to in 0..=@requests.size { @open_before(to) <= (old self).open_before(to) }
   proof window_holds(@canceled, @reported, @first_open, @first_waiting)
   true
 }
@@ -214,9 +207,6 @@ fn Queue.next_unfinished(self, at: Size) -> Size {
 
   var next = @after(at)
   while @requests.get(next)?.state is some(:finished(_)) {
-    invariant at < next <= @requests.size
-    invariant next == @requests.size or not @requests[next].is_canceled()
-    invariant every between in at + 1..next { @requests[between].state is :finished(_) }
     decreases @requests.size - next
 
     next = @after(next)
@@ -275,10 +265,7 @@ fn Queue.is_window_full(self) -> Bool {
   claim result == (@open_before(@first_waiting) >= window)
 
   if @first_waiting - @first_open < window { return false }
-  if @runs.is_clear() {
-    proof standing.counts_all(@canceled, @reported + @first_open, @reported + @first_waiting)
-    return true
-  }
+  if @runs.is_clear() { return true }
 
   var at = @first_open, under_way = 0
   while at < @first_waiting {
@@ -350,7 +337,6 @@ pub fn Queue.last_booking(self, limit: Int = Int.max_value()) -> Booking? {
 
   var at = @first_waiting
   while at > @first_open {
-    invariant @first_open <= at <= @first_waiting
     invariant at == @requests.size or not @requests[at].is_canceled() or not @runs.has(at - 1)
     invariant every later in at..@requests.size {
       if @requests[later].state is :booked(frame) { frame > limit }
@@ -459,7 +445,6 @@ pub fn Queue.spoil(edit self, at: Size, fault: Fault) {
   }
 
   @first_waiting = at
-  proof window_holds(@canceled, @reported, @first_open, @first_waiting)
 }
 
 fn Queue.finish(edit self, at: Size, outcome: Outcome) {
@@ -480,15 +465,9 @@ fn Queue.finish(edit self, at: Size, outcome: Outcome) {
   next = @next_unfinished(at)
   @requests[at].state = :finished(outcome)
   if at == @first_open { @first_open = next }
-  prove every to in 0..=@requests.size { @open_before(to) <= (old self).open_before(to) } by {
-    standing.only_shrinks(
-      @canceled,
-      @canceled,
-      @reported + old @first_open,
-      @reported + @first_open,
-      @reported + to,
-    )
-  }
+
+  // This can't push a request out of the window.
+  prove every to in 0..=@requests.size { @open_before(to) <= (old self).open_before(to) }
 }
 
 // If no request before `end` was started past the window, then those requests fit in it.

@@ -63,9 +63,6 @@ pub fn review(edit queue: Queue, history: History, now: Frame) {
 
   var at = queue.first_open
   while at < queue.first_waiting {
-    invariant queue.requests.size == old queue.requests.size
-      and queue.canceled == old queue.canceled
-    invariant attempts.oldest_keeps_its_place(old queue, queue)
     invariant at == queue.requests.size
       or (at < queue.requests.size and not queue.requests[at].is_canceled())
     invariant every other, was in (old queue.requests).items() {

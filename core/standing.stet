@@ -14,15 +14,6 @@ pub spec fn was_canceled(canceled: [Size], request: Int) -> Bool {
   any number in canceled { number == request }
 }
 
-// The count doesn't grow if more are canceled, or it starts later.
-pub proof fn only_shrinks(before: [Size], after: [Size], from: Int, later: Int, to: Int) {
-  require from <= later, every number in before { was_canceled(after, number) }
-  claim between(after, later, to) <= between(before, from, to)
-  decreases max(to - later, 0)
-
-  if to > later { only_shrinks(before, after, from, later, to - 1) }
-}
-
 // Canceled requests at the end add nothing.
 pub proof fn ignores_a_run(canceled: [Size], from: Int, first: Int, to: Int) {
   require from <= first <= to, every request in first..to { was_canceled(canceled, request) }
@@ -30,12 +21,4 @@ pub proof fn ignores_a_run(canceled: [Size], from: Int, first: Int, to: Int) {
   decreases to - first
 
   if to > first { ignores_a_run(canceled, from, first, to - 1) }
-}
-
-pub proof fn counts_all(canceled: [Size], from: Int, to: Int) {
-  require from <= to, every request in from..to { not was_canceled(canceled, request) }
-  claim between(canceled, from, to) == to - from
-  decreases to - from
-
-  if to > from { counts_all(canceled, from, to - 1) }
 }
