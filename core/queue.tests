@@ -49,7 +49,7 @@ test "a failure isn't reported ahead of an earlier request" {
   expect queue.next_report() == Report { request: 1, outcome: :failed(:missed_write) }
 }
 
-test "a retry cancels later bookings for free, and doesn't revive a failed request" {
+test "a retry undoes later bookings for free, and doesn't revive a failed request" {
   var queue = booked_queue([1, 0, 0])
   queue.spoil(1, :missed_write)
   queue.spoil(0, :damaged)
