@@ -19,3 +19,21 @@ These are gaps that README.md or NOTES.md names. I saw each happen. Settings are
 5. **The viewfinder can flash for a frame.** Change the preview from (500, 256, 0) to (8000, 16, 0) before gap 4. Frame 6 has exposure 8000 with gain 256, which is 16 times too bright, if gap 5 is skipped or its gain is late. With no fault at all, so it does if (500, 16, 1023) is submitted before gap 5. The label is true.
 
 The limits that the owner has already accepted behave as NOTES.md says: refusals in a backlog of gaps, the passing lens, and a request near the last frame.
+
+## 2027-01-07, at b17cfd6: no bug found by a second review
+
+I looked where the review above didn't, from a separate project.
+
+- **Every small case, 38 million runs on the simulator.** I combined each burst of three requests out of four settings, each subset canceled before each of seven gaps, a preview that's off, on, replaced or stopped, and one fault in each of 11 frames. Images came before their gap, or 1 or 12 frames after it. Beside the usual faults, I tried misnumbered, repeated and swapped images, 14 skipped gaps and a write 17 frames late. Labels, pictures and reports were right, one retry was always enough, a preview's gain waited for its exposure, and the writes always came to rest. These checks did fail on a copy that I had broken.
+- **The same runs with one thing changed.** Without faults, a cancel never gave another request a later frame. Canceling a later request never changed the picture of an earlier one that had no retries. Losing or damaging a canceled request's image changed nothing. Nor, in a sample, did canceling in reverse order, passing each gap twice and reading reports late.
+- **As a platform would use it.** A program whose own `Bus` polls, logs, allocates and can panic passes `stet release`. A C program gets the same writes and reports through a small wrapper, whether frames start at 0 or cross 2^32 or 2^53. Three tasks submitted and canceled 3,000 requests while a fourth served the gaps, and the reports matched the cancels. A million waiting requests take about 60 MB, as README.md says.
+
+### For the owner to decide
+These follow from rules in README.md or NOTES.md, and aren't listed above. I saw each happen.
+
+1. **A gap can be overfilled even if only the newest gap is passed.** Submit (8000, 16, 100). Let gap 0's first write hang until the middle of frame 2, where it and its two repeats are refused. Pass gap 1, which is then the newest, and gap 2 when it opens. That sends three more writes, making six in frame 2. Rule 5 in NOTES.md promises otherwise, and the accepted limit on overfilling names only a backlog of gaps. I don't count it as a bug, since the owner settled that a refusal counts against the next gap that's served. But the limit is wider than the one that's written down. If gap 1 isn't passed, gap 2 sends nothing.
+2. **A lens that refuses its writes freezes the viewfinder's exposure and gain too.** Set the preview (8000, 64, 100), on a bus that refuses only focus. In 1,000 gaps the driver sent 1,500 writes, all of focus, and frame 999 still had exposure 1000 and gain 16. The labels are true, but the preview has no report to say that it's stuck.
+3. **After a stall, the order in README.md's loop gives up a good picture.** Submit (500, 32, 0) with no retries, serve gaps 0 and 1, and stall until gap 15, which is under half a second. Pass that gap and then the images that have piled up, as the examples do. The request fails as `lost`, though image 2 is intact and is labeled with its settings. Pass the images first, and it gets frame 2. README.md doesn't say that the order matters.
+4. **A late write of the preview's can fail a request whose own writes were punctual.** Set the preview (1000, 64, 0) before gap 0, and submit (500, 32, 0) with no retries before gap 1. Let gap 1's second write, the preview's gain, land in frame 3. The request fails as `missed_write`. With no preview that write isn't sent, and it gets frame 3.
+
+README.md also doesn't say that a `Bus` can't wait. One that sleeps is refused by the compiler, so a platform has to poll, or block in C.
