@@ -26,6 +26,9 @@ pub data Rig {
   // The numbers that damaged images arrive with, where those aren't their own.
   wrong_numbers: Map<Frame, Frame> = Map(),
 
+  // How many of the coming writes of focus the lens refuses, at once and on its own.
+  focus_refusals: Size = 0,
+
   // The README's current frame, worked out from what the driver has been told.
   current_frame: Frame = 0,
 
@@ -94,12 +97,19 @@ pub fn Rig.run_through(edit self, frame: Frame) {
 
 // Notes one gap's writes on their way to the sensor. Reading `Bus.write.calls` at every gap would
 // take more memory than a long test has.
-type Tap { writes: List<Write> = [], answers: List<Bus.write> = [], last_landing: Frame = 0 }
+type Tap {
+  focus_refusals: Size,
+  writes: List<Write> = [],
+  answers: List<Bus.write> = [],
+  last_landing: Frame = 0,
+}
 
 Tap is Bus {
   fn write(edit self, write: Write) -> Bus.write {
+    is_refused = write is :focus(_) and @focus_refusals > 0
+    if is_refused { @focus_refusals -= 1 }
+    answer: Bus.write = if is_refused { :refused } else { Bus.write(write) }
     @writes.push(write)
-    answer = Bus.write(write)
     @answers.push(answer)
     if answer is :landed(frame) { @last_landing = frame }
     answer
@@ -107,11 +117,12 @@ Tap is Bus {
 }
 
 pub fn Rig.serve(edit self, frame: Frame) {
-  var tap = Tap {}
+  var tap = Tap { focus_refusals: @focus_refusals }
   with Bus = edit @chip {
     with Bus = edit tap { @driver.on_gap(frame) }
   }
 
+  @focus_refusals = tap.focus_refusals
   for write in tap.writes { @writes.push((frame, write)) }
   if frame >= @current_frame { @count_calm_gaps(frame, tap.answers) }
   @current_frame = max(@current_frame, max(frame + 1, tap.last_landing))
