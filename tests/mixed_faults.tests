@@ -179,6 +179,26 @@ test "whatever goes wrong, a preview's new gain only shows with its own exposure
   }
 }
 
+// The rig holds the driver to frame n + 6, here and whenever the run has a quiet spell.
+test "whatever went wrong before, the preview recovers though the lens refuses its writes" (
+  seed: u64,
+  lag: Lag,
+  retries: Choice,
+) {
+  var rng = random.new(seed), rig = Rig { image_lag: lag }
+  for step in preview_steps(seed, has_requests: true)[..200] {
+    if rng.below(10) == 0 { rig.focus_refusals = rng.below(30) }
+    rig.perform(step, retries)
+    if rng.below(10) > 0 or rig.driver.outstanding() > 0 { continue }
+    for _ in 0..8 { rig.step() }
+  }
+
+  rig.focus_refusals = Size.largest()
+  rig.set_preview(shot(exposures[rng.below(3)], gains[rng.below(3)], 100))
+  rig.finish()
+  while rig.fair_gaps < 10 { rig.step() }
+}
+
 // Returns a long run with more requests than the sensor can take, some of which are canceled.
 fn cancel_steps(seed: u64) -> List<Step> {
   var rng = random.new(seed), steps = List<Step>()

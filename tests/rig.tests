@@ -41,8 +41,10 @@ pub data Rig {
   previews: List<Settings> = [],
 
   // The whole, punctual gaps in a row in which the preview was left alone with no request
-  // outstanding, and the frames that those promise it.
+  // outstanding, and the frames that those promise it. A fair gap is the same, except that it may
+  // be short of room, and its focus may be refused.
   calm_gaps: Size = 0,
+  fair_gaps: Size = 0,
   promised: Map<Int, Settings> = Map(),
 
   // The last gap that was served, and the last one that its writes may have taken room from.
@@ -77,6 +79,7 @@ pub fn Rig.set_preview(edit self, settings: Settings) {
   @preview = settings
   @previews.push(settings)
   @calm_gaps = 0
+  @fair_gaps = 0
 }
 
 pub fn Rig.stop_preview(edit self) {
@@ -124,10 +127,26 @@ pub fn Rig.serve(edit self, frame: Frame) {
 
   @focus_refusals = tap.focus_refusals
   for write in tap.writes { @writes.push((frame, write)) }
-  if frame >= @current_frame { @count_calm_gaps(frame, tap.answers) }
+  if frame >= @current_frame {
+    @count_fair_gaps(frame, tap)
+    @count_calm_gaps(frame, tap.answers)
+  }
+
   @current_frame = max(@current_frame, max(frame + 1, tap.last_landing))
   expect @chip.overruns == 0
   @collect_reports()
+}
+
+fn Rig.count_fair_gaps(edit self, frame: Frame, tap: Tap) {
+  if frame != @last_gap + 1 { @fair_gaps = 0 }
+  var is_fair = @outcomes.size == @requests.size
+  for at, answer in tap.answers {
+    is_refused_focus = answer == :refused and tap.writes[at] is :focus(_)
+    if answer != :landed(frame) and not is_refused_focus { is_fair = false }
+  }
+
+  @fair_gaps = if is_fair { @fair_gaps + 1 } else { 0 }
+  if @fair_gaps >= 6 and @preview is some(settings) { @promised[frame + 1] = settings }
 }
 
 fn Rig.count_calm_gaps(edit self, frame: Frame, answers: [Bus.write]) {

@@ -1,5 +1,7 @@
 // The preview on a bus that refuses writes of focus, and no others.
 
+import random
+import ../sensor { Settings }
 import ./rig { Rig, shot }
 
 // Returns a rig whose lens is stuck, and that has run a preview up to a gap that it hasn't served.
@@ -43,4 +45,37 @@ test "a picture can be taken where the lens is stuck, and the preview is back af
   rig.run_through(9)
   expect rig.picture_frames() == [8]
   expect rig.pairs()[7] == (8000, 64) and rig.pairs()[9] == (8000, 64)
+}
+
+// With few values, a new preview often finds some of its settings in place.
+fn any_preview(edit rng: random.Rng) -> Settings {
+  exposures: [u16] = [500, 1000, 3325, 8000, 9000]
+  shot(exposures[rng.below(5)], sensor.Gain(16 + rng.below(4)), sensor.Focus(100 * rng.below(3)))
+}
+
+test "a refused focus never separates a preview's gain from its exposure" (seed: u64) {
+  var rng = random.new(seed), rig = Rig {}, preview_at_gap = List<Settings?>()
+  for _ in 0..300 {
+    match rng.below(10) {
+      0..=4 => rig.set_preview(any_preview(edit rng))
+      5 => rig.stop_preview()
+      else => {}
+    }
+
+    if rng.below(5) == 0 { rig.focus_refusals = rng.below(20) }
+    preview_at_gap.push(rig.preview)
+    rig.step()
+  }
+
+  pairs = rig.pairs()
+  for frame in 2..pairs.size {
+    (exposure, gain) = pairs[frame]
+    if exposure != pairs[frame - 1].0 and preview_at_gap[frame - 2] is some(wanted) {
+      expect (exposure, gain) == (wanted.exposure, wanted.gain)
+    }
+
+    if gain != pairs[frame - 1].1 {
+      expect preview_at_gap[..frame - 1].any(set => set?.exposure == exposure and set?.gain == gain)
+    }
+  }
 }
