@@ -34,10 +34,13 @@ SPEC.md invents the sensor and gives no datasheet, so sensor.stet has one. The o
 14. A request is reported as `canceled` exactly when a cancel of it was answered yes, which it is just when the request hadn't finished.
 15. Canceling a request never uses up another's retry, or takes away a frame that another already has.
 16. From the next gap on, nothing is written for a canceled request, and it holds up neither the other requests nor the preview.
+17. Whatever went wrong before, if from frame n on every gap is served, every write is punctual or a refused focus, no request is outstanding and I leave the preview alone, every frame from n + 6 on has its exposure and gain.
+18. With no requests, a refused focus never separates a preview's gain from its exposure.
 
 ## Other rules that a user would notice
 - A frame that no request has booked, and that isn't a preview frame, runs at the full rate. It keeps the last gain and focus, and the last exposure, cut to 3,325 lines if that was longer.
 - A refused write is sent again in the same gap while there's room. After a write that lands late, nothing more is sent until the next gap.
+- A refused focus takes room from the next gap like any refusal, so while the lens is stuck a change of preview can show a few frames late. That includes a change of gain alone. The frames in between repeat the one before.
 - A request whose first writes don't fit in what's left of a gap waits for the next one, which doesn't use up a retry. One that was booked in an earlier gap can't wait, so its frame is spoiled.
 - A request that's retaken only because an earlier one was retried doesn't use up a retry. A request that fails doesn't disturb the later ones.
 - A failure gives the reason for its last attempt: `missed_write`, `damaged` or `lost`.

@@ -51,7 +51,7 @@ pub fn Preview.plan(self, base: Settings, demand: Demand, history: History, now:
 
   // Putting off the exposure just repeats a frame, where putting off the gain would flash.
   if not writes.fit_in_a_gap(held, target) { target.exposure = held.exposure }
-  Plan { target, order: :gain_first }
+  Plan { target, order: if demand.has_next_frame { :gain_first } else { :focus_last } }
 }
 
 // Returns the gain that the preview needs for the next frame, if that has the exposure to go with

@@ -20,8 +20,9 @@ pub fn Spill.room_in(self, frame: Frame) -> Room {
 }
 
 // Gain is normally the most urgent write, as it's for the very next frame. A preview frame's gain
-// goes last if the other writes are for a request.
-pub type Order = gain_first | gain_last
+// goes last if the other writes are for a request. The preview's focus goes last, so that a lens
+// that refuses it can't use up the room that the others need.
+pub type Order = gain_first | gain_last | focus_last
 
 // Returns the shortest frame that has room for an exposure.
 pub fn frame_length_for(exposure: Exposure) -> FrameLength {
@@ -34,12 +35,13 @@ pub fn frame_length_for(exposure: Exposure) -> FrameLength {
 // That's why a frame is stretched before its exposure is written, and shortened afterward.
 fn next_write(now: Registers, target: Settings, order: Order) -> Write? {
   frame_length = frame_length_for(target.exposure)
-  if now.gain != target.gain and order == :gain_first { return :gain(target.gain) }
-  if now.lens.to != target.focus { return :focus(target.focus) }
+  if now.gain != target.gain and order != :gain_last { return :gain(target.gain) }
+  if now.lens.to != target.focus and order != :focus_last { return :focus(target.focus) }
   if now.frame_length < frame_length { return :frame_length(frame_length) }
   if now.exposure != target.exposure { return :exposure(target.exposure) }
   if now.frame_length > frame_length { return :frame_length(frame_length) }
   if now.gain != target.gain { return :gain(target.gain) }
+  if now.lens.to != target.focus { return :focus(target.focus) }
   none
 }
 

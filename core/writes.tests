@@ -43,6 +43,12 @@ test "gain goes first, or last if that's asked for" {
   expect rig.gap(short, order: :gain_last) == [:exposure(1000), :frame_length(3333), :gain(16)]
 }
 
+test "focus goes before the exposure, or last if that's asked for" {
+  var rig = Rig {}
+  expect rig.gap(Settings { ..long, focus: 9 }) == [:focus(9), :frame_length(9008), :exposure(9000)]
+  expect rig.gap(short, order: :focus_last) == [:exposure(1000), :frame_length(3333), :focus(0)]
+}
+
 test "nothing follows a late write until the next gap" {
   var rig = Rig {}
   expect rig.gap(long, [:late(1)]) == [:frame_length(9008)]

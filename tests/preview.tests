@@ -26,6 +26,16 @@ test "a preview gives every frame its settings, with no more writes and no repor
   expect rig.labels == rig.truth and rig.outcomes == []
 }
 
+test "a preview's focus is sent after its other writes" {
+  var rig = Rig {}
+  rig.set_preview(shot(8000, 64, 100))
+  rig.run_through(5)
+  expect rig.writes
+    == [(0, :frame_length(8008)), (0, :exposure(8000)), (0, :focus(100)), (1, :gain(64))]
+  expect rig.truth[1..=2].map(image => image.lens) == [:moving(0, 100), :settled(100)]
+  expect rig.pairs()[2] == (8000, 64)
+}
+
 test "a preview can change at every gap, and only the last call before one counts" {
   var rig = Rig {}
   rig.set_preview(shot(500, 64))

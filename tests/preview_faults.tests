@@ -57,9 +57,18 @@ test "a stopped preview's gain isn't sent for an exposure that missed its frame"
   expect rig.writes == [(0, :exposure(500))]
 }
 
-// Gap 1 has room for the new focus and frame length, but not for the new exposure.
-test "a late exposure gets its own gain, if the one that replaced it is held up too" {
+test "in a short gap, a preview's focus waits for its exposure" {
   var rig = started([:late(1)])
+  rig.set_preview(shot(9000, 32, 100))
+  rig.run_through(4)
+  expect rig.writes_in(1) == [:frame_length(9008), :exposure(9000)]
+  expect rig.writes_in(2) == [:gain(32), :focus(100)]
+  expect rig.pairs()[2..] == [(1000, 16), (9000, 32), (9000, 32)]
+}
+
+// Gap 1 has room for the new frame length, but not for the new exposure.
+test "a late exposure gets its own gain, if the one that replaced it is held up too" {
+  var rig = started([:refused, :late(1)])
   rig.set_preview(shot(9000, 32, 100))
   rig.run_through(4)
   expect rig.pairs()[2..] == [(1000, 16), (500, 64), (9000, 32)]
