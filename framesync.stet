@@ -17,6 +17,7 @@ import ./core/preview { Preview }
 import ./core/queue { Queue }
 import ./core/registers { PlannedFrame }
 import ./core/schedule
+import ./core/stuck_lens
 import ./core/truth
 import ./core/viewfinder { State }
 import ./core/writes { Spill }
@@ -291,6 +292,21 @@ pub fn Driver.on_gap(edit self, frame: Frame) uses Bus {
     )
   }
 
+  // If no request needs the gap, a lens that refuses its writes doesn't stop the preview's exposure
+  // and gain, or separate them, however little room there is.
+  claim if frame >= old @next_gap
+      and viewfinder.leaves_free(@queue, frame + 1)
+      and truth.were_punctual_but_for_focus(frame) {
+    @spill.landed is none
+      and stuck_lens.is_served(
+        State { preview: old @preview, log: old @history.log },
+        State { preview: @preview, log: @history.log },
+        old @spill.room_in(frame),
+        sensor.writes_per_gap - @spill.writes,
+        frame,
+      )
+  }
+
   // Each gap that's served brings the oldest unfinished request nearer to its end.
   claim if frame >= old @next_gap and (old self).finished() < @queue.submitted.size {
     @finished() > (old self).finished() or @gaps_left() < (old self).gaps_left()
@@ -319,6 +335,7 @@ pub fn Driver.on_gap(edit self, frame: Frame) uses Bus {
   @spill = writes.send(edit @history, plan.target, frame, room, plan.order)
   proof attempts.gap_keeps_on_track(@queue, plan.target, before.log, @history.log, frame)
   proof viewfinder.plan_serves(@preview, base, @queue, before, @history, frame)
+  proof stuck_lens.plan_serves(@preview, base, before, @history, room, @spill.writes, frame)
   @preview.set_up = @preview.set_up_by(demand, @history.latest(), frame)
   @next_gap = @spill.landed else (frame + 1)
 

@@ -18,6 +18,13 @@ pub spec fn were_punctual(frame: Int) -> Bool {
   every Bus.write(_) returned answer { answer is :landed(landed) and landed == frame }
 }
 
+// Whether every write so far was acknowledged in `frame`, or was a focus that was refused.
+pub spec fn were_punctual_but_for_focus(frame: Int) -> Bool {
+  every Bus.write(write) returned answer {
+    if answer is :landed(landed) { landed == frame } else { write is :focus(_) }
+  }
+}
+
 // Counts the calls since the last write that was acknowledged in `frame`. For all that the answers
 // show, these may have gone into a later gap.
 pub spec fn unplaced(calls: [CallOf<Bus.write>], frame: Int) -> Int {

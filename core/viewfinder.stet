@@ -75,7 +75,7 @@ spec fn is_displaced(before: State, after: State, queue: Queue, now: Int) -> Boo
 }
 
 // Whether a frame has the exposure and the gain of these settings.
-spec fn shows(log: [Landing], frame: Int, settings: Settings) -> Bool {
+pub spec fn shows(log: [Landing], frame: Int, settings: Settings) -> Bool {
   truth.exposure_by(log, frame - 2) == settings.exposure
     and truth.gain_by(log, frame - 1) == settings.gain
 }

@@ -53,6 +53,24 @@ pub spec fn needed(held: Registers, target: Settings) -> Int {
     + (if held.frame_length == frame_length_for(target.exposure) { 0 } else { 1 })
 }
 
+// Whether the registers other than the focus got all of `room` that they needed, starting with the
+// gain, and only the room that they left can have spilled.
+pub spec fn serves_the_rest(
+  before: Registers,
+  after: Registers,
+  target: Settings,
+  room: Int,
+  spilled: Int,
+) -> Bool {
+  wanted = needed(before, Settings { ..target, focus: before.lens.to })
+  needed(after, Settings { ..target, focus: after.lens.to }) == max(wanted - room, 0)
+    and spilled <= max(room - wanted, 0)
+    and after.gain == (if room > 0 { target.gain } else { before.gain })
+    and (after.exposure == before.exposure or after.exposure == target.exposure)
+    and (after.frame_length == before.frame_length
+      or after.frame_length == frame_length_for(target.exposure))
+}
+
 // Whether a whole gap has room for the writes that a target needs. It has for any three of the
 // four.
 pub fn fit_in_a_gap(held: Registers, target: Settings) -> Bool {
@@ -102,6 +120,13 @@ pub fn send(
       and needed(history.latest(), target) <= max(needed(old history.latest(), target) - room, 0)
   }
 
+  spec start = old history.latest()
+  spec is_focus_last =
+    order == :focus_last or (order == :gain_first and start.lens.to == target.focus)
+  claim if is_focus_last and truth.were_punctual_but_for_focus(frame) {
+    result.landed is none and serves_the_rest(start, history.latest(), target, room, result.writes)
+  }
+
   var spilled = 0
   for sent in 0..room {
     // The log gains only what landed.
@@ -120,6 +145,12 @@ pub fn send(
       spilled == 0
         and needed(history.latest(), target) + sent <= needed(old history.latest(), target)
     }
+
+    invariant if is_focus_last and truth.were_punctual_but_for_focus(frame) {
+      serves_the_rest(start, history.latest(), target, sent, spilled)
+    }
+
+    invariant if start.lens.to == target.focus { history.latest().lens.to == target.focus }
 
     write = next_write(history.latest(), target, order) else break
     spilled += 1
