@@ -47,6 +47,18 @@ test "images that are later than that are given up" {
   expect long_burst(each(13, 14, 30)).outcomes == List.filled(60, Outcome.failed(:lost))
 }
 
+test "after a stall, a picture is kept only if the waiting images are passed before the gap" {
+  are_images_first = each(true, false)
+  var rig = Rig {}
+  rig.submit([shot(500, 32)], retries: 0)
+  rig.run_through(1)
+  for _ in 2..=15 { _ = rig.chip.run_to_gap() }
+  if are_images_first { rig.hand_over_images() }
+  rig.serve(15)
+  rig.hand_over_images()
+  expect rig.outcomes == [if are_images_first { :captured(rig.truth[2]) } else { :failed(:lost) }]
+}
+
 // Every gap has had a write, so the history is full when the late one lands.
 test "an image that's just in time is kept, however late the last write was" {
   var rig = Rig { image_lag: 12 }

@@ -1,0 +1,35 @@
+#!/bin/sh
+# Runs the programs in README.md, since those are what people copy.
+set -eu
+
+# Prints the nth block of README.md that's in the given language, with this project's imports.
+block() {
+  awk -v fence="\`\`\`$1" -v n="$2" '
+    $0 == "```" { inside = 0 }
+    inside { print }
+    $0 == fence && ++seen == n { inside = 1 }
+  ' README.md | sed 's|camera/framesync/|../|; s|camera/framesync|framesync|'
+}
+
+# Runs the program that's on standard input.
+run() {
+  cat > tmp/example.stet
+  stet run tmp/example.stet
+}
+
+mkdir -p tmp
+trap 'rm -f tmp/example.stet tmp/example.out' EXIT
+
+for n in $(seq "$(grep -c '^```stet$' README.md)"); do
+  echo "program $n prints what README.md shows"
+  block stet "$n" | run > tmp/example.out
+  block text "$n" | diff - tmp/example.out
+done
+
+echo "the first program keeps its picture after a stall from gap 2 to gap 15"
+block stet 1 | sed '/frame = chip.run_to_gap()/c\
+    var frame = chip.run_to_gap()\
+    while 2 <= frame < 15 { frame = chip.run_to_gap() }
+' | run > tmp/example.out
+cat tmp/example.out
+grep -qx 'request 0 is frame 2' tmp/example.out
