@@ -1,5 +1,5 @@
 #!/bin/sh
-# Runs the programs in README.md, since those are what people copy.
+# Runs the programs in README.md and demo/, since those are what people copy.
 set -eu
 
 # Prints the nth block of README.md that's in the given language, with this project's imports.
@@ -17,13 +17,31 @@ run() {
   stet run tmp/example.stet
 }
 
+# Makes a program panic if it passes a gap while an image is waiting, and runs it.
+check_order() {
+  sed '/driver.on_gap(/i\
+    if chip.next_image() is not none { panic("a gap was passed before an image that had arrived") }
+  ' | run > /dev/null
+}
+
 mkdir -p tmp
 trap 'rm -f tmp/example.stet tmp/example.out' EXIT
+programs=$(seq "$(grep -c '^```stet$' README.md)")
 
-for n in $(seq "$(grep -c '^```stet$' README.md)"); do
+for n in $programs; do
   echo "program $n prints what README.md shows"
   block stet "$n" | run > tmp/example.out
   block text "$n" | diff - tmp/example.out
+done
+
+for n in $programs; do
+  echo "program $n passes its images before each gap"
+  block stet "$n" | check_order
+done
+
+for demo in demo/*.stet; do
+  echo "$demo passes its images before each gap"
+  check_order < "$demo"
 done
 
 echo "the first program keeps its picture after a stall from gap 2 to gap 15"
