@@ -45,8 +45,8 @@ fn main() {
   Console.print(row("frame", "exposure", "length", "gain", "lens"))
   while driver.outstanding() > 0 {
     frame = chip.run_to_gap()
-    with Bus = edit chip { driver.on_gap(frame) }
 
+    // Images go first, since a gap gives up on those that are overdue.
     while chip.next_image() is some(image) {
       is_intact = image.frame != damaged_frame
       label = driver.on_image(image.frame, is_intact)
@@ -55,5 +55,7 @@ fn main() {
       while driver.next_report() is some(report) { line.add("  {summary(report)}") }
       Console.print(line)
     }
+
+    with Bus = edit chip { driver.on_gap(frame) }
   }
 }

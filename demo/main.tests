@@ -15,8 +15,7 @@ test "the demo retakes the two spoiled pictures" {
         7      3325    3333    16    0 > 256
         8      3325    3333    16  256 > 400
         9       500    3333   128        400  damaged
-       10       500    3333   128        400
-       11       500    3333   128        400  request 4
+       10       500    3333   128        400  request 4
 
     """
 }

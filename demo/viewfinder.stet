@@ -15,11 +15,13 @@ fn main() {
       _ = driver.submit(Settings { exposure: 2000, gain: 64, focus: 0 })
     }
 
-    with Bus = edit chip { driver.on_gap(frame) }
+    // Images go first, since a gap gives up on those that are overdue.
     while chip.next_image() is some(image) {
       label = driver.on_image(image.frame) else continue
       Console.print("frame {label.frame}: exposure {label.exposure}, gain {label.gain}")
     }
+
+    with Bus = edit chip { driver.on_gap(frame) }
 
     while driver.next_report() is some(report) {
       match report.outcome {
