@@ -7,7 +7,7 @@
 SPEC.md invents the sensor and gives no datasheet, so sensor.stet has one. The owner has settled these.
 
 - **`Bus` has two answers.** The sensor acknowledges each write with the number of the frame that it landed in, and a write that's refused has changed nothing. This sensor's bus never loses the acknowledgment of a write that landed. README.md says what a platform that can't tell has to do.
-- **`refused` doesn't name its frame.** A late write counts against the gap of the frame that it landed in, and a refusal that no acknowledgment follows counts against the next gap that's served. That leaves two limits, which are accepted, and cost time but never a label. If an owner passes a backlog of old gaps, two or three refusals are enough to overfill a gap. And a write that's held up past its gap and then refused is sent again at once, outside the gap.
+- **`refused` doesn't name its frame.** A late write counts against the gap of the frame that it landed in, and a refusal that no acknowledgment follows counts against the next gap that's served. That leaves two limits, which are accepted, and cost time but never a label. If an owner passes a gap that's over, even the newest, two or three refusals are enough to overfill a gap. And a write that's held up past its gap and then refused is sent again at once, outside the gap.
 - **A request too near the last frame, 2^56, may go unreported.** It's booked for a frame that never comes.
 - **The datasheet's delays stand.** Gain takes effect one frame late, and exposure and frame length two. The order of writes that keeps an exposure inside its frame depends on those two being equal.
 - **The lens travels up to 256 steps in a frame,** whatever that frame's length, so a move takes one to four frames.
@@ -22,7 +22,7 @@ SPEC.md invents the sensor and gives no datasheet, so sensor.stet has one. The o
 2. No exposure is longer than its frame.
 3. I hear about each of my requests exactly once, in the order that I made them.
 4. A picture that I'm given for a request has that request's settings, and is from a later frame than the picture before it. If its frame was spoiled and I haven't canceled it, the request is retried, or once its retries are spent I'm told that it failed, and truly why. A damaged image that's ignored counts as `lost`, and one with a wrong number that can't be detected counts as the frame that it names.
-5. The driver never sends more writes than fit in the gap, counting those that spilled into it from an earlier one, provided that I pass only the newest gap.
+5. If I pass gaps only while they're open, no gap gets more writes than fit, counting refused ones and those that spilled into it from an earlier one. So if a gap is over, even the newest, I wait for the next. Passing it can overfill a gap with refused writes, which costs time, and so perhaps a retry, but never a label.
 6. When nothing goes wrong, a burst takes one picture in every frame, except while the lens travels, and no frame is longer than its picture needs, or than its exposure needs if it's a preview frame. A frame that was already set up for a request that I then cancel stays as it is.
 7. No gap or image with a true frame number stops the driver, unless the bus says that a write landed before the gap that it was sent for.
 8. A gap or an image takes no longer to handle because requests have built up, canceled ones included.

@@ -223,7 +223,9 @@ pub fn Driver.outstanding(self) -> Size {
 
 // Writes the registers for the coming frames. Call it as the gap at the end of `frame` opens.
 // Pass the images that have already arrived first, or one that's overdue is given up as lost.
-// A gap may be skipped, and one that's repeated or known to be over is ignored.
+//
+// Only pass a gap while it's still open, or refused writes can overfill a later one. A gap may be
+// skipped, and one that's repeated or known to be over is ignored.
 pub fn Driver.on_gap(edit self, frame: Frame) uses Bus {
   // The log, which labels are proved against, gains exactly what the sensor acknowledged.
   claim @history.log == old @history.log + truth.landings(Bus.write.calls)
