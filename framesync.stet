@@ -355,6 +355,9 @@ pub fn Driver.on_gap(edit self, frame: Frame) uses Bus {
 // the image was damaged on its way from the sensor. Its number may then be wrong too, so if that's
 // above the current frame, the image gets no label and counts as skipped. The current frame is the
 // latest that the gaps, the writes and the intact images show the sensor to have reached.
+//
+// If you doubt an image's number, pass it as damaged. An intact image's number is believed, and
+// every gap before it is ignored from then on.
 pub fn Driver.on_image(edit self, frame: Frame, is_intact: Bool = true) -> Label? {
   spec is_ignored = not is_intact and frame > old @next_gap
 

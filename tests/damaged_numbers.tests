@@ -124,3 +124,25 @@ test "a wrong number that's too high, but believable, spoils every booking up to
 test "one retry each is enough for any believable number" {
   expect run_with_believable(each(0..=6), retries: 1).picture_frames().size == 3
 }
+
+test "an image with a doubtful number costs nothing if it's passed as damaged" {
+  var rig = Rig {}
+  rig.run_through(1)
+  expect rig.driver.on_image(1_000_000, is_intact: false) is none
+  rig.submit([shot(500, 32)])
+  rig.finish()
+  expect rig.picture_frames() == [4]
+}
+
+test "an intact image whose number is far ahead loses the bookings, and stops the camera" {
+  var rig = Rig {}
+  rig.submit([shot(500, 32)], retries: 0)
+  rig.run_through(1)
+  writes = rig.writes
+  _ = rig.driver.on_image(1_000_000)
+  rig.submit([shot(2000, 64)])
+  rig.set_preview(shot(8000, 16))
+  rig.run_through(1001)
+  expect rig.writes == writes and rig.outcomes == [:failed(:lost)]
+  expect rig.labels == rig.truth
+}
