@@ -76,6 +76,7 @@ pub fn Write.value(self) -> u16 {
 // The platform provides this. Labels are only as truthful as its answers.
 pub port Bus {
   // Sends one write, and returns once it's over. `landed` has the frame that the sensor was in when
-  // it took the value. `refused` means that the register wasn't changed.
+  // it took the value. `refused` means that the register wasn't changed. It can't sleep or wait, so
+  // poll for the acknowledgment, or block in C.
   write(write: Write) -> landed(Frame) | refused
 }

@@ -51,3 +51,30 @@ block stet 1 | sed '/frame = chip.run_to_gap()/c\
 ' | run > tmp/example.out
 cat tmp/example.out
 grep -qx 'request 0 is frame 2' tmp/example.out
+
+# Runs a program whose bus takes the given step before it acknowledges a write.
+run_with_bus() {
+  run <<END
+import framesync { Driver }
+import ../sensor { Bus, Settings, Write }
+
+type SlowBus {}
+
+SlowBus is Bus {
+  fn write(self, _write: Write) -> Bus.write {
+    $1
+    :landed(0)
+  }
+}
+
+fn main() {
+  var driver = Driver.new()
+  _ = driver.submit(Settings { exposure: 500, gain: 16, focus: 0 })
+  with Bus = SlowBus {} { driver.on_gap(0) }
+}
+END
+}
+
+echo "a bus can poll, but it can't sleep"
+run_with_bus 'start = Clock.monotonic(); while Clock.monotonic() - start < 50us {}'
+run_with_bus '_ = Timer.sleep(50us)' 2>&1 | grep -q 'error: waits'
