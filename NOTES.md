@@ -1,7 +1,7 @@
 # Notes
 
 ## Open questions
-- **Should a request be retaken for free if the fault that spoiled it also spoiled one that's then canceled?** One late write can spoil two frames in a row. The first request's retry normally retakes the second for free. If the first is canceled it has no retry, so the second pays for its own spoiled frame, as it does when the first fails. I take that to be the fault using up the retry, and not the cancel, so rule 15 allows it.
+None.
 
 ## Decisions
 SPEC.md invents the sensor and gives no datasheet, so sensor.stet has one. The owner has settled these.
@@ -16,6 +16,8 @@ SPEC.md invents the sensor and gives no datasheet, so sensor.stet has one. The o
 - **A request doesn't stop a passing lens to gain the very next frame,** whoever set that lens moving. If the lens is exactly at its focus as a gap opens, but on its way elsewhere, the request gets the frame after.
 - **A short gap that's left empty for a request doesn't get the preview's gain either.** If the oldest request is waiting for a whole gap, nothing is sent in the short one, so the next preview frame goes without its gain.
 - **If a preview's exposure has landed and its gain hasn't, the gain is still wanted** until a newer exposure lands, even if the preview has been replaced, so that the frames in between have a pair that was set together. It's dropped once a request takes over, or once the preview is stopped and its last frame has begun.
+- **A request pays for its own spoiled frame, whatever spoiled it,** even if an earlier request's retry would have retaken it for free had that one not been canceled. It's the fault that uses up the retry, and not the cancel, so rule 15 allows it.
+- **A preview write that lands late can spoil a request,** like any late write.
 
 ## Rules that must always hold
 1. A picture's label gives exactly the settings that exposed it, even after a late write.
@@ -40,7 +42,7 @@ SPEC.md invents the sensor and gives no datasheet, so sensor.stet has one. The o
 ## Other rules that a user would notice
 - A frame that no request has booked, and that isn't a preview frame, runs at the full rate. It keeps the last gain and focus, and the last exposure, cut to 3,325 lines if that was longer.
 - A refused write is sent again in the same gap while there's room. After a write that lands late, nothing more is sent until the next gap.
-- A refused focus takes room from the next gap like any refusal, so while the lens is stuck a change of preview can show a few frames late. That includes a change of gain alone. The frames in between repeat the one before.
+- A refused focus takes room from the next gap like any refusal, so while the lens is stuck a change of preview can show a few frames late. That includes a change of gain alone. Until then, frames keep an earlier exposure and gain.
 - A request whose first writes don't fit in what's left of a gap waits for the next one, which doesn't use up a retry. One that was booked in an earlier gap can't wait, so its frame is spoiled.
 - A request that's retaken only because an earlier one was retried doesn't use up a retry. A request that fails doesn't disturb the later ones.
 - A failure gives the reason for its last attempt: `missed_write`, `damaged` or `lost`.

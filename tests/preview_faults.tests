@@ -93,6 +93,17 @@ test "a preview's late gain doesn't hold up a request's writes in the same gap" 
   expect rig.picture_frames() == [3]
 }
 
+test "a preview write that lands late can spoil a request whose own writes were punctual" {
+  var rig = Rig {}
+  rig.set_preview(shot(1000, 64))
+  rig.step()
+  rig.submit([shot(500, 32)], retries: 0)
+  rig.chip.deliver_next([:on_time, :late(2)])
+  rig.finish()
+  expect rig.writes_in(1) == [:exposure(500), :gain(64)]
+  expect rig.outcomes == [:failed(:missed_write)]
+}
+
 test "a gap that's left empty for a request doesn't get the preview's gain either" {
   var rig = Rig {}
   rig.set_preview(shot(9000, 16))
