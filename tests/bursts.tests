@@ -36,6 +36,17 @@ test "the frames between long exposures run at the full rate while the lens trav
   expect rig.truth[2..].map(image => image.frame_length) == [9008, 3333, 3333, 3333, 3333, 9008]
 }
 
+test "a burst can go from the highest settings to the lowest" {
+  var rig = Rig { order: :images_first }
+  rig.submit([shot(65_527, 256, 1023), shot(1, 16, 0)], retries: 0)
+  rig.run_through(20)
+  expect rig.picture_frames() == [5, 10]
+  expect rig.pairs()[6..=9].all(pair => pair == (3325, 256))
+  for image in rig.truth {
+    expect image.frame_length == if image.frame == 5 { 65_535 } else { 3333 }
+  }
+}
+
 // Each request may keep the focus of the one before, since a generated focus seldom repeats.
 test "every burst runs as fast as the sensor allows" (shots: List<(Settings, Bool)>) {
   var burst = List<Settings>(), frames = List<Size>(), frame = 0, focus = 0

@@ -49,11 +49,7 @@ fn Rig.perform(edit self, step: Step, retries: Size) {
     :stop_preview => @stop_preview()
     :cancel(age) => _ = @cancel(max(@requests.size - age, 0))
     :run(more) => for _ in 0..=more { @step() }
-    :run_with_images_first => {
-      frame = @chip.run_to_gap()
-      @hand_over_images()
-      @serve(frame)
-    }
+    :run_with_images_first => @step_in(:images_first)
     :trouble(:bad_write(delivery)) => @chip.deliver_next([delivery])
     :trouble(:skip_gap) => _ = @chip.run_to_gap()
     :trouble(:stale_gap) => {

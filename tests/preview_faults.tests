@@ -66,6 +66,17 @@ test "in a short gap, a preview's focus waits for its exposure" {
   expect rig.pairs()[2..] == [(1000, 16), (9000, 32), (9000, 32)]
 }
 
+test "a focus that hangs past the next gap holds up the preview's gain" {
+  var rig = Rig { order: :images_first }
+  rig.chip.deliver_next([:on_time, :on_time, :late(2)])
+  rig.set_preview(shot(8000, 64, 100))
+  rig.run_through(40)
+  expect rig.writes[2..] == [(0, :focus(100)), (2, :gain(64))]
+  expect rig.pairs()[2] == (8000, 16)
+  expect rig.pairs()[3..].all(pair => pair == (8000, 64))
+  expect rig.truth[3].lens == :moving(0, 100)
+}
+
 // Gap 1 has room for the new frame length, but not for the new exposure.
 test "a late exposure gets its own gain, if the one that replaced it is held up too" {
   var rig = started([:refused, :late(1)])

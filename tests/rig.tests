@@ -5,9 +5,15 @@ import framesync { Driver, Outcome }
 import ../sensor { Bus, Exposure, Focus, Frame, Gain, Label, Settings, Write }
 import ../simulator { Sensor }
 
+// Whether a frame's gap or its images are passed first. README.md tells users to pass the images
+// that have arrived first, but an image can also arrive just after the gap. Most tests take that
+// order because it's the harder one: the driver books frames before it hears of a spoiled picture.
+pub type CallOrder = gap_first | images_first
+
 pub data Rig {
   chip: Sensor = Sensor.new(),
   driver: Driver = Driver.new(),
+  order: CallOrder = :gap_first,
   requests: List<Settings> = [],
   outcomes: List<Outcome> = [],
 
@@ -87,10 +93,14 @@ pub fn Rig.stop_preview(edit self) {
   @preview = none
 }
 
-// Runs to the next gap, serves it, and hands over the images that have arrived.
-pub fn Rig.step(edit self) {
-  @serve(@chip.run_to_gap())
-  @hand_over_images()
+// Runs to the next gap, and passes it and the images that have arrived.
+pub fn Rig.step(edit self) { @step_in(@order) }
+
+pub fn Rig.step_in(edit self, order: CallOrder) {
+  frame = @chip.run_to_gap()
+  if order == :images_first { @hand_over_images() }
+  @serve(frame)
+  if order == :gap_first { @hand_over_images() }
 }
 
 // Steps until a frame's gap has been served.

@@ -79,6 +79,18 @@ test "an image that's repeated gets the same label, and finishes nothing" {
   expect rig.driver.next_report() is none
 }
 
+test "an image that comes after a later one gets its label, but its request stays lost" {
+  var rig = Rig { order: :images_first, lost: Set.of([2]) }
+  rig.submit([shot(500, 32), shot(2000, 64)], retries: 0)
+  rig.run_through(2)
+  _ = rig.chip.run_to_gap()
+  rig.hand_over_images()
+  expect rig.outcomes[0] == :failed(:lost)
+  expect rig.picture_frames() == [3]
+  expect rig.driver.on_image(2) is some(label) and (label.exposure, label.gain) == (500, 32)
+  expect rig.driver.next_report() is none
+}
+
 // A request for the reset settings gets frames 1, 3 and 5 for its three attempts.
 test "a request has two retries unless it says otherwise" {
   damaged_attempts = each(2, 3)

@@ -47,6 +47,36 @@ test "a picture can be taken where the lens is stuck, and the preview is back af
   expect rig.pairs()[7] == (8000, 64) and rig.pairs()[9] == (8000, 64)
 }
 
+test "a change of gain alone shows late, if a refused focus took its room" {
+  var rig = Rig { order: :images_first, focus_refusals: Size.largest() }
+  rig.set_preview(shot(1000, 64, 100))
+  rig.run_through(40)
+  expect rig.writes_in(0) == [:focus(100), :focus(100), :focus(100)]
+  expect rig.writes_in(1) == []
+  expect rig.pairs()[..3].all(pair => pair == (1000, 16))
+  expect rig.pairs()[3..].all(pair => pair == (1000, 64))
+}
+
+test "a stopped preview's focus isn't tried again" {
+  var rig = Rig { order: :images_first, focus_refusals: Size.largest() }
+  rig.set_preview(shot(2000, 64, 100))
+  rig.run_through(5)
+  rig.stop_preview()
+  rig.run_through(40)
+  expect rig.writes.all(((gap, _)) => gap < 6)
+  expect rig.pairs()[2..].all(pair => pair == (2000, 64))
+}
+
+test "a request that needs the stuck lens to move fails, and the next gets its picture" {
+  var rig = Rig { order: :images_first, focus_refusals: Size.largest() }
+  rig.submit([shot(500, 32, 100), shot(2000, 64)], retries: 0)
+  rig.finish()
+  expect rig.writes_in(0) == [:focus(100), :focus(100), :focus(100)]
+  expect rig.writes[3..] == [(2, :exposure(2000)), (3, :gain(64))]
+  expect rig.outcomes[0] == :failed(:missed_write)
+  expect rig.picture_frames() == [4]
+}
+
 // With few values, a new preview often finds some of its settings in place.
 fn any_preview(edit rng: random.Rng) -> Settings {
   exposures: [u16] = [500, 1000, 3325, 8000, 9000]
