@@ -97,6 +97,14 @@ pub fn History.latest(self) -> Registers {
   @snapshot(0).registers
 }
 
+// What the registers held as a frame began, if no write has landed in a later one.
+pub fn History.at_start_of(self, frame: Frame) -> Registers {
+  proved require @last_landing() <= frame
+  claim agrees(result, @log, frame - 1)
+
+  @snapshot(if @snapshot(0).frame == frame { 1 } else { 0 }).registers
+}
+
 // Writes have to be recorded in the order that they landed.
 pub fn History.record(edit self, write: Write, landed: Frame) {
   require landed >= @snapshot(0).frame

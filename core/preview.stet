@@ -19,15 +19,17 @@ pub data Preview { wanted: Settings? = none, set_up: SetUp? = none }
 // What the registers should hold when a gap ends, and how to get there.
 pub data Plan { target: Settings, order: Order }
 
-// Adds the preview's writes to the target that the requests have for this gap.
+// Adds the preview's writes to `base`, which is the target that the requests have for this gap. The
+// gain is for the next frame and the exposure for the one after, so a request decides whichever its
+// frame needs. The lens is only the preview's while no request needs a frame.
 pub fn Preview.plan(self, base: Settings, demand: Demand, history: History, now: Frame) -> Plan {
   proved require history.last_landing() <= now
   proved require writes.needed(history.latest(), base) <= sensor.writes_per_gap
-  proved require demand.needs_later_frame or base.focus == history.latest().lens.to
+  proved require demand == :later_frame or base.focus == history.latest().lens.to
 
   // The preview never takes what a request needs, or asks for more than a gap can hold.
   claim if demand.has_next_frame {
-    result.target.gain == base.gain and result.order == :gain_first
+    result.target.gain == base.gain and result.order == :gain_exposure_focus
   }
 
   claim if demand.has_next_frame or demand.needs_later_frame { result.target.focus == base.focus }
@@ -35,23 +37,27 @@ pub fn Preview.plan(self, base: Settings, demand: Demand, history: History, now:
   claim writes.needed(history.latest(), result.target) <= sensor.writes_per_gap
 
   held = history.latest()
-  gain = if demand.has_next_frame { base.gain } else { @due_gain(history, now) else base.gain }
-  with_gain = Settings { ..base, gain }
-
-  if demand.needs_later_frame {
-    return Plan {
-      target: if writes.fit_in_a_gap(held, with_gain) { with_gain } else { base },
-      order: if demand.has_next_frame { :gain_first } else { :gain_last },
+  wanted = @wanted else base
+  match demand {
+    :next_and_later => Plan { target: base, order: :gain_exposure_focus }
+    :next_frame => Plan {
+      target: Settings { ..base, exposure: wanted.exposure },
+      order: :gain_exposure_focus,
+    }
+    :later_frame => {
+      // The preview's gain goes after the request's writes, if they leave room for it.
+      var target = Settings { ..base, gain: @due_gain(history, now) else base.gain }
+      if not writes.fit_in_a_gap(held, target) { target.gain = base.gain }
+      Plan { target, order: :focus_exposure_gain }
+    }
+    :no_frame => {
+      // Putting off the exposure just repeats a frame, where putting off the gain would flash. The
+      // focus goes last, so that a lens that refuses it can't use up the others' room.
+      var target = Settings { ..wanted, gain: @due_gain(history, now) else base.gain }
+      if not writes.fit_in_a_gap(held, target) { target.exposure = held.exposure }
+      Plan { target, order: :gain_exposure_focus }
     }
   }
-
-  wanted = @wanted else return Plan { target: with_gain, order: :gain_first }
-  focus = if demand.has_next_frame { base.focus } else { wanted.focus }
-  var target = Settings { exposure: wanted.exposure, gain, focus }
-
-  // Putting off the exposure just repeats a frame, where putting off the gain would flash.
-  if not writes.fit_in_a_gap(held, target) { target.exposure = held.exposure }
-  Plan { target, order: if demand.has_next_frame { :gain_first } else { :focus_last } }
 }
 
 // Returns the gain that the preview needs for the next frame, if that has the exposure to go with
@@ -61,7 +67,7 @@ fn Preview.due_gain(self, history: History, now: Frame) -> Gain? {
 
   set_up = try @set_up
   if set_up.frame <= now and @wanted is none { return none }
-  exposure = schedule.held_at_end_of(history, now - 1).exposure
+  exposure = history.at_start_of(now).exposure
   if exposure == set_up.settings.exposure { set_up.settings.gain } else { none }
 }
 

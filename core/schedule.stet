@@ -42,7 +42,7 @@ fn is_reachable(history: History, frame: PlannedFrame, settings: Settings, now: 
     and (frame == now + 1 or one_before.gain == settings.gain)
 }
 
-pub fn held_at_end_of(history: History, frame: Int) -> Registers {
+fn held_at_end_of(history: History, frame: Int) -> Registers {
   history.at_end_of(frame) else panic("a booking is given up before its frame is forgotten")
 }
 
@@ -186,14 +186,22 @@ pub fn target(queue: Queue, history: History, now: Frame) -> Settings {
   }
 }
 
-// Whether a target leaves alone the gain and the focus that no request needs.
+// Whether a target leaves alone the gain and the focus that no request needs, and keeps the lens
+// still for a picture in the next frame.
 pub spec fn is_target(target: Settings, queue: Queue, held: Registers, now: Int) -> Bool {
-  (viewfinder.is_booked(queue, now + 1) or target.gain == held.gain)
+  if viewfinder.is_booked(queue, now + 1) { return target.focus == held.lens.to }
+  target.gain == held.gain
     and if viewfinder.leaves_free(queue, now + 2) { target.focus == held.lens.to }
 }
 
-// Whether a request has frame now + 1, and whether one has a later frame or is waiting for one.
-pub data Demand { has_next_frame: Bool, needs_later_frame: Bool }
+// What the requests need of a gap: whether one has frame now + 1, and whether one has a later frame
+// or is waiting for one.
+pub table Demand | has_next_frame: Bool | needs_later_frame: Bool {
+  no_frame       | false                | false
+  next_frame     | true                 | false
+  later_frame    | false                | true
+  next_and_later | true                 | true
+}
 
 pub fn demand(queue: Queue, now: Frame) -> Demand {
   claim result.has_next_frame == viewfinder.is_booked(queue, now + 1)
@@ -201,9 +209,11 @@ pub fn demand(queue: Queue, now: Frame) -> Demand {
   claim (result.has_next_frame or result.needs_later_frame)
     == not viewfinder.leaves_free(queue, now + 1)
 
-  Demand {
-    has_next_frame: booked_for(queue, now + 1) is not none,
-    needs_later_frame: queue.has_waiting() or upcoming(queue, now + 1) is not none,
+  needs_later_frame = queue.has_waiting() or upcoming(queue, now + 1) is not none
+  if booked_for(queue, now + 1) is none {
+    if needs_later_frame { :later_frame } else { :no_frame }
+  } else {
+    if needs_later_frame { :next_and_later } else { :next_frame }
   }
 }
 

@@ -96,7 +96,7 @@ pub proof fn plan_serves(
   require before.last_landing() <= now, truth.same_before(before.log, after.log, now)
   require if preview.set_up is some(set_up) { set_up.settings.exposure == before.latest().exposure }
 
-  spec demand = Demand { has_next_frame: false, needs_later_frame: false }
+  spec demand = Demand.no_frame
   spec target = preview.plan(base, demand, before, now).target
   spec next = Preview { ..preview, set_up: preview.set_up_by(demand, after.latest(), now) }
   claim if after.last_landing() <= now

@@ -19,10 +19,9 @@ pub fn Spill.room_in(self, frame: Frame) -> Room {
   if is_over { sensor.writes_per_gap } else { sensor.writes_per_gap - @writes }
 }
 
-// Gain is normally the most urgent write, as it's for the very next frame. A preview frame's gain
-// goes last if the other writes are for a request. The preview's focus goes last, so that a lens
-// that refuses it can't use up the room that the others need.
-pub type Order = gain_first | gain_last | focus_last
+// The order of a gap's writes, in which the frame length goes with the exposure. If the room runs
+// out, the last ones miss the gap.
+pub type Order = gain_exposure_focus | focus_exposure_gain
 
 // Returns the shortest frame that has room for an exposure.
 pub fn frame_length_for(exposure: Exposure) -> FrameLength {
@@ -30,18 +29,30 @@ pub fn frame_length_for(exposure: Exposure) -> FrameLength {
 }
 
 // Returns the most urgent write that's still needed, if any is.
-//
+fn next_write(held: Registers, target: Settings, order: Order) -> Write? {
+  match order {
+    :gain_exposure_focus =>
+      gain_write(held, target) else exposure_write(held, target) else focus_write(held, target)
+    :focus_exposure_gain =>
+      focus_write(held, target) else exposure_write(held, target) else gain_write(held, target)
+  }
+}
+
+fn gain_write(held: Registers, target: Settings) -> Write? {
+  if held.gain == target.gain { none } else { :gain(target.gain) }
+}
+
+fn focus_write(held: Registers, target: Settings) -> Write? {
+  if held.lens.to == target.focus { none } else { :focus(target.focus) }
+}
+
 // Any write may be the last to land in its gap, so each has to leave the exposure inside the frame.
 // That's why a frame is stretched before its exposure is written, and shortened afterward.
-fn next_write(now: Registers, target: Settings, order: Order) -> Write? {
+fn exposure_write(held: Registers, target: Settings) -> Write? {
   frame_length = frame_length_for(target.exposure)
-  if now.gain != target.gain and order != :gain_last { return :gain(target.gain) }
-  if now.lens.to != target.focus and order != :focus_last { return :focus(target.focus) }
-  if now.frame_length < frame_length { return :frame_length(frame_length) }
-  if now.exposure != target.exposure { return :exposure(target.exposure) }
-  if now.frame_length > frame_length { return :frame_length(frame_length) }
-  if now.gain != target.gain { return :gain(target.gain) }
-  if now.lens.to != target.focus { return :focus(target.focus) }
+  if held.frame_length < frame_length { return :frame_length(frame_length) }
+  if held.exposure != target.exposure { return :exposure(target.exposure) }
+  if held.frame_length > frame_length { return :frame_length(frame_length) }
   none
 }
 
@@ -87,7 +98,7 @@ pub fn send(
   target: Settings,
   frame: Frame,
   room: Room,
-  order: Order = :gain_first,
+  order: Order,
 ) -> Spill uses Bus {
   proved require history.last_landing() <= frame
   claim history.log == old history.log + truth.landings(Bus.write.calls)
@@ -120,10 +131,9 @@ pub fn send(
       and needed(history.latest(), target) <= max(needed(old history.latest(), target) - room, 0)
   }
 
+  // A focus that goes last can't use up the others' room, however often it's refused.
   spec start = old history.latest()
-  spec is_focus_last =
-    order == :focus_last or (order == :gain_first and start.lens.to == target.focus)
-  claim if is_focus_last and truth.were_punctual_but_for_focus(frame) {
+  claim if order == :gain_exposure_focus and truth.were_punctual_but_for_focus(frame) {
     result.landed is none and serves_the_rest(start, history.latest(), target, room, result.writes)
   }
 
@@ -146,11 +156,9 @@ pub fn send(
         and needed(history.latest(), target) + sent <= needed(old history.latest(), target)
     }
 
-    invariant if is_focus_last and truth.were_punctual_but_for_focus(frame) {
+    invariant if order == :gain_exposure_focus and truth.were_punctual_but_for_focus(frame) {
       serves_the_rest(start, history.latest(), target, sent, spilled)
     }
-
-    invariant if start.lens.to == target.focus { history.latest().lens.to == target.focus }
 
     write = next_write(history.latest(), target, order) else break
     spilled += 1

@@ -9,7 +9,7 @@ fn Rig.gap(
   edit self,
   target: Settings,
   deliveries: [Delivery] = [],
-  order: Order = :gain_first,
+  order: Order = :gain_exposure_focus,
 ) -> List<Write> {
   frame = @chip.run_to_gap()
   @chip.deliver_next(deliveries)
@@ -40,13 +40,15 @@ test "a frame is stretched before a long exposure, and shortened after it" {
 test "gain goes first, or last if that's asked for" {
   var rig = Rig {}
   expect rig.gap(Settings { ..long, gain: 32 }) == [:gain(32), :frame_length(9008), :exposure(9000)]
-  expect rig.gap(short, order: :gain_last) == [:exposure(1000), :frame_length(3333), :gain(16)]
+  expect rig.gap(short, order: :focus_exposure_gain)
+    == [:exposure(1000), :frame_length(3333), :gain(16)]
 }
 
 test "focus goes before the exposure, or last if that's asked for" {
   var rig = Rig {}
-  expect rig.gap(Settings { ..long, focus: 9 }) == [:focus(9), :frame_length(9008), :exposure(9000)]
-  expect rig.gap(short, order: :focus_last) == [:exposure(1000), :frame_length(3333), :focus(0)]
+  expect rig.gap(Settings { ..long, focus: 9 }, order: :focus_exposure_gain)
+    == [:focus(9), :frame_length(9008), :exposure(9000)]
+  expect rig.gap(short) == [:exposure(1000), :frame_length(3333), :focus(0)]
 }
 
 test "nothing follows a late write until the next gap" {
@@ -95,7 +97,7 @@ test "a bus whose frame count goes backward stops the driver, since labels would
   was_stopped = {
     _ = tasks.isolated(() => {
       var history = History.new()
-      send(edit history, long, 5, 3)
+      send(edit history, long, 5, 3, :gain_exposure_focus)
     })
 
     false
