@@ -11,16 +11,16 @@ pub module
 // too.
 must only panic explicitly
 
-import ./core/attempts
 import ./core/history { History }
 import ./core/preview { Preview }
 import ./core/queue { Queue }
 import ./core/registers { PlannedFrame }
 import ./core/schedule
-import ./core/stuck_lens
-import ./core/truth
-import ./core/viewfinder { State }
 import ./core/writes { Spill }
+import ./rules/attempts
+import ./rules/stuck_lens
+import ./rules/truth
+import ./rules/viewfinder { State }
 import ./sensor { Bus, Frame, Label, Settings }
 
 pub type RequestId = queue.RequestId

@@ -3,9 +3,9 @@
 // It's fed by the sensor's acknowledgments, and knows nothing of what the driver meant to happen.
 // Only a frame in which a write landed takes up room, so a stall or a quiet spell forgets nothing.
 
+import ../rules/truth { Landing }
 import ../sensor { Frame, Label, Write }
 import ./registers { Registers }
-import ./truth { Landing }
 
 pub const depth = 16
 

@@ -3,12 +3,12 @@
 // A request waits, is booked for a frame, and then finishes or goes back to waiting. Requests are
 // booked in order, for later and later frames. Canceling one finishes it at once.
 
+import ../rules/attempts
+import ../rules/standing
+import ../rules/truth
 import ../sensor { Label, Settings }
-import ./attempts
 import ./registers { PlannedFrame }
 import ./runs { Runs }
-import ./standing
-import ./truth
 
 // Requests are numbered from 0, in the order that they were submitted.
 pub type RequestId = Size

@@ -1,7 +1,7 @@
 // What the sensor holds at one moment, and how a write changes that.
 
+import ../rules/truth
 import ../sensor { Exposure, Focus, Frame, FrameLength, Gain, Lens, Write }
-import ./truth
 
 // The frames that the lens needs to cross its whole range.
 const longest_travel = 4

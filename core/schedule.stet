@@ -3,13 +3,13 @@
 // Everywhere here, `now` is the frame whose gap is being served. In a steady burst, that gap has
 // the gain of one request, for frame now + 1, and the exposure of the next, for frame now + 2.
 
+import ../rules/attempts
+import ../rules/truth
+import ../rules/viewfinder
 import ../sensor { Focus, Frame, Settings }
-import ./attempts
 import ./history { History }
 import ./queue { Booking, Queue }
 import ./registers { PlannedFrame, Registers }
-import ./truth
-import ./viewfinder
 import ./writes { Room }
 
 // The longest exposure that doesn't stretch its frame.

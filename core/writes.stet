@@ -1,9 +1,9 @@
 // Turns the settings that the registers should hold into the writes of one gap.
 
+import ../rules/truth
 import ../sensor { Bus, Exposure, Frame, FrameLength, Label, Settings, Write }
 import ./history { History }
 import ./registers { Registers }
-import ./truth
 
 // How many more writes fit in a gap.
 pub type Room = Int where 0 <= it <= sensor.writes_per_gap

@@ -1,9 +1,9 @@
 // When an attempt to take a picture is spoiled, and what that may cost its request. The claims
 // about retries and failures are stated in these terms, and none of this is compiled.
 
+import ../core/queue { Fault, Queue, Request }
+import ../core/registers { PlannedFrame }
 import ../sensor { Frame, Label, Settings }
-import ./queue { Fault, Queue, Request }
-import ./registers { PlannedFrame }
 import ./truth { Landing }
 
 // Whether one call treated a request fairly, given the fault that the call showed in its booking.

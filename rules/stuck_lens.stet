@@ -1,13 +1,13 @@
 // What a gap owes the preview if the lens refuses its writes, which can leave any gap short of
 // room. The claims about that are stated in these terms, and none of this is compiled.
 
+import ../core/history { History }
+import ../core/preview { Preview }
+import ../core/schedule { Demand }
+import ../core/writes { Room }
 import ../sensor { Frame, Settings }
-import ./history { History }
-import ./preview { Preview }
-import ./schedule { Demand }
 import ./truth
 import ./viewfinder { State }
-import ./writes { Room }
 
 // Whether the gap of frame `now`, which no request needed, did all that it should. It had `room`
 // for its writes, and left `next_room` for the gap after it.

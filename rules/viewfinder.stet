@@ -1,13 +1,13 @@
 // What a whole gap with punctual writes owes the preview, and what follows from several such gaps.
 // The claims about the preview are stated in these terms, and none of this is compiled.
 
+import ../core/history { History }
+import ../core/preview { Preview }
+import ../core/queue { Queue }
+import ../core/schedule
+import ../core/writes
 import ../sensor { Frame, Settings }
-import ./history { History }
-import ./preview { Preview }
-import ./queue { Queue }
-import ./schedule
 import ./truth { Landing }
-import ./writes
 
 // Whether no request is waiting, or has this frame or a later one.
 pub spec fn leaves_free(queue: Queue, frame: Int) -> Bool {
