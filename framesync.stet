@@ -109,7 +109,7 @@ pub unique type Driver {
 
   // Every request finishes. The oldest unfinished one has at most 20 gaps for each attempt, each
   // gap that's served uses one up, and no call gives any back.
-  claim if @queue.requests.items().get(@queue.first_open) is some(oldest) {
+  claim if @queue.requests.items().get(@queue.first_unfinished) is some(oldest) {
     1 <= @gaps_left() <= 20 * (oldest.retries_left + 1)
   }
 
@@ -125,11 +125,11 @@ pub unique type Driver {
   }
 
 // How many requests have finished, up to the oldest that hasn't.
-spec fn Driver.finished(self) -> Int { @queue.reported + @queue.first_open }
+spec fn Driver.finished(self) -> Int { @queue.reported + @queue.first_unfinished }
 
 // A limit on the gaps that can be served before the oldest unfinished request finishes.
 spec fn Driver.gaps_left(self) -> Int {
-  oldest = @queue.requests.items().get(@queue.first_open) else return 0
+  oldest = @queue.requests.items().get(@queue.first_unfinished) else return 0
   attempts.gaps_left(oldest, @next_gap, @spill.writes == 0)
 }
 
@@ -323,8 +323,8 @@ pub fn Driver.on_gap(edit self, frame: Frame) uses Bus {
   schedule.book(edit @queue, @history, frame, room)
 
   // A request that's still waiting now will have a whole gap next.
-  spec oldest = @queue.first_open
-  prove if oldest == old @queue.first_open and oldest < @queue.requests.size {
+  spec oldest = @queue.first_unfinished
+  prove if oldest == old @queue.first_unfinished and oldest < @queue.requests.size {
     @queue.is_stalled() == (@queue.requests[oldest].state == :waiting)
       and attempts.gaps_left(@queue.requests[oldest], frame + 1, true) < (old self).gaps_left()
   }

@@ -4,8 +4,8 @@
 // booked in order, for later and later frames. Canceling one finishes it at once.
 
 import ../rules/attempts
-import ../rules/standing
 import ../rules/truth
+import ../rules/under_way
 import ../sensor { Label, Settings }
 import ./registers { PlannedFrame }
 import ./runs { Runs }
@@ -45,13 +45,13 @@ pub spec fn Request.frame(self) -> Int? {
 
 pub spec fn Request.is_canceled(self) -> Bool { @state is :finished(:canceled) }
 
-// The requests that haven't been reported. Those before `first_open` have finished, and the
+// The requests that haven't been reported. Those before `first_unfinished` have finished, and the
 // bookings are between there and `first_waiting`. A request can fail or be canceled before an
 // earlier one has finished, so there may be finished ones anywhere.
 pub type Queue {
   pub readonly requests: Deque<Request>,
   pub readonly reported: Size,
-  pub readonly first_open: Size,
+  pub readonly first_unfinished: Size,
   pub readonly first_waiting: Size,
   runs: Runs,
 
@@ -61,21 +61,21 @@ pub type Queue {
   pub readonly canceled: ProofOnly<List<RequestId>>,
   pub readonly received: ProofOnly<List<Image>>,
   pub readonly last_picture: ProofOnly<Int>,
-} where first_open <= first_waiting <= requests.size
+} where first_unfinished <= first_waiting <= requests.size
   claim @submitted.size == @reported + @requests.size <= Size.largest()
   claim every at in 0..@requests.size { @requests[at].settings == @submitted[@reported + at] }
-  claim every at in 0..@first_open { @requests[at].state is :finished(_) }
+  claim every at in 0..@first_unfinished { @requests[at].state is :finished(_) }
   claim every at in 0..@requests.size {
     match @requests[at].state {
       :waiting => at >= @first_waiting
       :booked(_) => at < @first_waiting
-      :finished(_) => at != @first_open and at != @first_waiting
+      :finished(_) => at != @first_unfinished and at != @first_waiting
     }
   }
 
   claim every at in 0..@requests.size {
     if @requests[at].state is :finished(:captured(label)) {
-      at < @first_open and is_picture_for(label, @requests[at].settings, @received)
+      at < @first_unfinished and is_picture_for(label, @requests[at].settings, @received)
     }
   }
 
@@ -83,14 +83,14 @@ pub type Queue {
   claim every request in @canceled { request < @submitted.size }
   claim @runs.count() == @requests.size
   claim every at in 0..@requests.size {
-    @requests[at].is_canceled() == standing.was_canceled(@canceled, @reported + at)
+    @requests[at].is_canceled() == under_way.was_canceled(@canceled, @reported + at)
       and @requests[at].is_canceled() == @runs.has(at)
   }
 
   // Nothing past the window has been started.
-  claim @open_before(@first_waiting) <= window
+  claim @under_way_before(@first_waiting) <= window
   claim every at in 0..@requests.size {
-    if @open_before(at) >= window { @requests[at].state is :waiting | :finished(:canceled) }
+    if @under_way_before(at) >= window { @requests[at].state is :waiting | :finished(:canceled) }
   }
 
   // Later requests have later frames.
@@ -106,9 +106,10 @@ pub type Queue {
     }
   }
 
-// Counts the requests from the oldest unfinished one up to a position, apart from canceled ones.
-pub spec fn Queue.open_before(self, at: Int) -> Int {
-  standing.between(@canceled, @reported + @first_open, @reported + at)
+// Counts the requests that are under way once all those before a position have been started. They
+// begin at the oldest unfinished one, and include failed ones but not canceled ones.
+pub spec fn Queue.under_way_before(self, at: Int) -> Int {
+  under_way.count(@canceled, @reported + @first_unfinished, @reported + at)
 }
 
 // Whether every picture so far, reported or not, was taken in this frame or before it.
@@ -130,7 +131,7 @@ pub fn Queue.new() -> Queue {
   Queue {
     requests: Deque(),
     reported: 0,
-    first_open: 0,
+    first_unfinished: 0,
     first_waiting: 0,
     runs: Runs.new(),
     submitted: proof_only([]),
@@ -159,15 +160,15 @@ pub fn out_of_request_numbers() -> never { panic("there have been 2^56 requests"
 pub fn Queue.cancel(edit self, request: RequestId) -> Bool {
   spec position = request - old @reported
   spec was = (old @requests).items().get(position)
-  claim result == (was is some(open) and open.state is not :finished(_))
-  claim if result and was is some(open) {
+  claim result == (was is some(before) and before.state is not :finished(_))
+  claim if result and was is some(before) {
     @canceled == old @canceled + [request]
       and @requests.items() == (old @requests).items()
-        .with_item_at(position, Request { ..open, state: :finished(:canceled) })
-      and if position == old @first_open {
-        @first_open > position
+        .with_item_at(position, Request { ..before, state: :finished(:canceled) })
+      and if position == old @first_unfinished {
+        @first_unfinished > position
       } else {
-        @first_open == old @first_open
+        @first_unfinished == old @first_unfinished
       }
   } else {
     identical(self, old self)
@@ -179,12 +180,12 @@ pub fn Queue.cancel(edit self, request: RequestId) -> Bool {
   @requests[at].state = :finished(:canceled)
   @runs.cancel(at)
   @canceled = proof_only(@canceled + [request])
-  if at == @first_open { @first_open = next }
+  if at == @first_unfinished { @first_unfinished = next }
   if at == @first_waiting { @first_waiting = next }
 
   // This can't push a request out of the window.
-  prove every to in 0..=@requests.size { @open_before(to) <= (old self).open_before(to) }
-  proof window_holds(@canceled, @reported, @first_open, @first_waiting)
+  prove every to in 0..=@requests.size { @under_way_before(to) <= (old self).under_way_before(to) }
+  proof window_holds(@canceled, @reported, @first_unfinished, @first_waiting)
   true
 }
 
@@ -236,10 +237,11 @@ pub fn Queue.next_report(edit self) -> Report? {
     @last_picture == old @last_picture
   }
 
-  if @first_open == 0 { return none }
-  :finished(outcome) = @requests[0].state else panic("requests before first_open have finished")
+  if @first_unfinished == 0 { return none }
+  :finished(outcome) =
+    @requests[0].state else panic("requests before first_unfinished have finished")
   @last_picture = proof_only(@requests[0].frame() else @last_picture)
-  @first_open -= 1
+  @first_unfinished -= 1
   @first_waiting -= 1
   @requests.pop_front()
   @runs.pop_front()
@@ -251,7 +253,7 @@ pub fn Queue.next_report(edit self) -> Report? {
 pub fn Queue.next_waiting(self) -> Settings? {
   // Canceled requests take up none of the window.
   claim result
-    == if @has_waiting() and @open_before(@first_waiting) < window {
+    == if @has_waiting() and @under_way_before(@first_waiting) < window {
       @requests[@first_waiting].settings
     } else {
       none
@@ -262,47 +264,47 @@ pub fn Queue.next_waiting(self) -> Settings? {
 }
 
 fn Queue.is_window_full(self) -> Bool {
-  claim result == (@open_before(@first_waiting) >= window)
+  claim result == (@under_way_before(@first_waiting) >= window)
 
-  if @first_waiting - @first_open < window { return false }
+  if @first_waiting - @first_unfinished < window { return false }
   if @runs.is_clear() { return true }
 
-  var at = @first_open, under_way = 0
+  var at = @first_unfinished, count = 0
   while at < @first_waiting {
-    invariant @first_open <= at <= @first_waiting and under_way == @open_before(at)
+    invariant @first_unfinished <= at <= @first_waiting and count == @under_way_before(at)
     invariant at == @requests.size or not @requests[at].is_canceled()
     decreases @first_waiting - at
 
     next = @after(at)
-    proof standing.ignores_a_run(
+    proof under_way.ignores_a_run(
       @canceled,
-      @reported + @first_open,
+      @reported + @first_unfinished,
       @reported + at + 1,
       @reported + next,
     )
-    under_way += 1
+    count += 1
     at = next
   }
 
-  under_way >= window
+  count >= window
 }
 
 // Whether any request is waiting for a frame, in the window or past it.
 pub fn Queue.has_waiting(self) -> Bool { @first_waiting < @requests.size }
 
 // Whether the oldest unfinished request is waiting, in which case nothing is booked.
-pub fn Queue.is_stalled(self) -> Bool { @first_open == @first_waiting < @requests.size }
+pub fn Queue.is_stalled(self) -> Bool { @first_unfinished == @first_waiting < @requests.size }
 
 // Books the request that `next_waiting` gave.
 pub fn Queue.book(edit self, frame: PlannedFrame) {
   require @first_waiting < @requests.size
-  proved require @open_before(@first_waiting) < window
+  proved require @under_way_before(@first_waiting) < window
   proved require @has_no_picture_after(frame - 1)
   proved require every at in 0..@requests.size {
     if @requests[at].state is :booked(earlier) { earlier < frame }
   }
 
-  claim @first_open == old @first_open and @first_waiting > old @first_waiting
+  claim @first_unfinished == old @first_unfinished and @first_waiting > old @first_waiting
   claim @requests.items() == (old @requests).items().with_item_at(old @first_waiting, Request {
     ..old @requests[@first_waiting],
     state: :booked(frame),
@@ -311,12 +313,12 @@ pub fn Queue.book(edit self, frame: PlannedFrame) {
   next = @next_unfinished(@first_waiting)
   @requests[@first_waiting].state = :booked(frame)
   @first_waiting = next
-  proof window_holds(@canceled, @reported, @first_open, @first_waiting)
+  proof window_holds(@canceled, @reported, @first_unfinished, @first_waiting)
 }
 
 // Returns the booking of the request at a position, if it has one.
 pub fn Queue.booking(self, at: Size) -> Booking? {
-  claim if result is not none { @first_open <= at < @first_waiting }
+  claim if result is not none { @first_unfinished <= at < @first_waiting }
 
   request = try @requests.get(at)
   :booked(frame) = request.state else return none
@@ -336,7 +338,7 @@ pub fn Queue.last_booking(self, limit: Int = Int.max_value()) -> Booking? {
   }
 
   var at = @first_waiting
-  while at > @first_open {
+  while at > @first_unfinished {
     invariant at == @requests.size or not @requests[at].is_canceled() or not @runs.has(at - 1)
     invariant every later in at..@requests.size {
       if @requests[later].state is :booked(frame) { frame > limit }
@@ -366,7 +368,7 @@ pub fn Queue.receive(edit self, label: Label, is_intact: Bool) {
   }
 
   @received = proof_only(@received + [Image { label, is_intact }])
-  while @booking(@first_open) is some(booking) {
+  while @booking(@first_unfinished) is some(booking) {
     invariant attempts.oldest_keeps_its_place(old self, self)
     invariant @requests.size == old @requests.size
     invariant every other, was in (old @requests).items() {
@@ -374,9 +376,9 @@ pub fn Queue.receive(edit self, label: Label, is_intact: Bool) {
         and if @requests[other].state is :booked(_) { @requests[other] == was }
     }
 
-    decreases @first_waiting - @first_open
+    decreases @first_waiting - @first_unfinished
 
-    at = @first_open
+    at = @first_unfinished
 
     // This step keeps the proof quick.
     prove @requests[at] == (old @requests)[at]
@@ -403,12 +405,12 @@ fn fulfills(label: Label, settings: Settings) -> Bool {
 // Retries or fails a booked request. So that pictures stay in order, a retry undoes the later
 // bookings too, which doesn't use up their retries.
 pub fn Queue.spoil(edit self, at: Size, fault: Fault) {
-  require @first_open <= at < @first_waiting
+  require @first_unfinished <= at < @first_waiting
   proved require @requests[at].state is :booked(_)
   spec has_retry = old @requests[at].retries_left > 0
   claim @requests.size == old @requests.size
-  claim @first_open >= old @first_open
-    and (has_retry or at > old @first_open) == (@first_open == old @first_open)
+  claim @first_unfinished >= old @first_unfinished
+    and (has_retry or at > old @first_unfinished) == (@first_unfinished == old @first_unfinished)
   claim @first_waiting == if has_retry { at } else { old @first_waiting }
   claim every other, was in (old @requests).items() {
     now = @requests[other]
@@ -452,34 +454,39 @@ fn Queue.finish(edit self, at: Size, outcome: Outcome) {
   proved require @requests[at].state is :booked(_)
   proved require outcome != :canceled
   proved require if outcome is :captured(label) {
-    at == @first_open
+    at == @first_unfinished
       and @requests[at].state == :booked(label.frame)
       and is_picture_for(label, @requests[at].settings, @received)
   }
 
-  claim if at == old @first_open { @first_open > at } else { @first_open == old @first_open }
+  claim if at == old @first_unfinished {
+    @first_unfinished > at
+  } else {
+    @first_unfinished == old @first_unfinished
+  }
+
   claim @first_waiting == old @first_waiting
   claim @requests.items() == (old @requests).items()
     .with_item_at(at, Request { ..old @requests[at], state: :finished(outcome) })
 
   next = @next_unfinished(at)
   @requests[at].state = :finished(outcome)
-  if at == @first_open { @first_open = next }
+  if at == @first_unfinished { @first_unfinished = next }
 
   // This can't push a request out of the window.
-  prove every to in 0..=@requests.size { @open_before(to) <= (old self).open_before(to) }
+  prove every to in 0..=@requests.size { @under_way_before(to) <= (old self).under_way_before(to) }
 }
 
 // If no request before `end` was started past the window, then those requests fit in it.
-proof fn window_holds(canceled: [Size], reported: Int, open: Int, end: Int) {
-  require open <= end
-  require every at in open..end {
-    standing.was_canceled(canceled, reported + at)
-      or standing.between(canceled, reported + open, reported + at) < window
+proof fn window_holds(canceled: [Size], reported: Int, first: Int, end: Int) {
+  require first <= end
+  require every at in first..end {
+    under_way.was_canceled(canceled, reported + at)
+      or under_way.count(canceled, reported + first, reported + at) < window
   }
 
-  claim standing.between(canceled, reported + open, reported + end) <= window
-  decreases end - open
+  claim under_way.count(canceled, reported + first, reported + end) <= window
+  decreases end - first
 
-  if end > open { window_holds(canceled, reported, open, end - 1) }
+  if end > first { window_holds(canceled, reported, first, end - 1) }
 }

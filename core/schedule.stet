@@ -61,7 +61,7 @@ pub fn review(edit queue: Queue, history: History, now: Frame) {
   claim never allocates
   claim never panics
 
-  var at = queue.first_open
+  var at = queue.first_unfinished
   while at < queue.first_waiting {
     invariant at == queue.requests.size
       or (at < queue.requests.size and not queue.requests[at].is_canceled())
@@ -118,7 +118,7 @@ pub fn book(edit queue: Queue, history: History, now: Frame, room: Room) {
 }
 
 spec fn has_only_booked(before: Queue, after: Queue, now: Int) -> Bool {
-  after.first_open == before.first_open
+  after.first_unfinished == before.first_unfinished
     and after.requests.size == before.requests.size
     and every at, was in before.requests.items() {
       request = after.requests[at]

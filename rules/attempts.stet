@@ -98,8 +98,11 @@ pub spec fn gaps_left(request: Request, next_gap: Int, is_gap_whole: Bool) -> In
 
 // Whether the oldest unfinished request has kept its booking, unless it finished or used a retry.
 pub spec fn oldest_keeps_its_place(before: Queue, after: Queue) -> Bool {
-  if after.first_open != before.first_open { return after.first_open > before.first_open }
-  was = before.requests.items().get(before.first_open) else return true
-  now = after.requests.items().get(before.first_open) else return false
+  if after.first_unfinished != before.first_unfinished {
+    return after.first_unfinished > before.first_unfinished
+  }
+
+  was = before.requests.items().get(before.first_unfinished) else return true
+  now = after.requests.items().get(before.first_unfinished) else return false
   now == was or (now.state == :waiting and now.retries_left < was.retries_left)
 }
