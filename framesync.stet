@@ -18,9 +18,8 @@ import ./core/registers { PlannedFrame }
 import ./core/schedule
 import ./core/writes { Spill }
 import ./rules/attempts
-import ./rules/stuck_lens
+import ./rules/preview_rules { GapStart }
 import ./rules/truth
-import ./rules/viewfinder { State }
 import ./sensor { Bus, Frame, Label, Settings }
 
 pub type RequestId = queue.RequestId
@@ -110,13 +109,13 @@ pub unique type Driver {
   // Every request finishes. The oldest unfinished one has at most 20 gaps for each attempt, each
   // gap that's served uses one up, and no call gives any back.
   claim if @queue.requests.items().get(@queue.first_unfinished) is some(oldest) {
-    1 <= @gaps_left() <= 20 * (oldest.retries_left + 1)
+    1 <= @gaps_to_finish_oldest() <= 20 * (oldest.retries_left + 1)
   }
 
   claim every pub method {
     @finished() >= (old self).finished()
       and if @finished() == (old self).finished() < old @queue.submitted.size {
-        @gaps_left() <= (old self).gaps_left()
+        @gaps_to_finish_oldest() <= (old self).gaps_to_finish_oldest()
       }
   }
 
@@ -128,14 +127,19 @@ pub unique type Driver {
 spec fn Driver.finished(self) -> Int { @queue.reported + @queue.first_unfinished }
 
 // A limit on the gaps that can be served before the oldest unfinished request finishes.
-spec fn Driver.gaps_left(self) -> Int {
+spec fn Driver.gaps_to_finish_oldest(self) -> Int {
   oldest = @queue.requests.items().get(@queue.first_unfinished) else return 0
-  attempts.gaps_left(oldest, @next_gap, @spill.writes == 0)
+  attempts.gaps_to_finish(oldest, @next_gap, @spill.writes == 0)
 }
 
 // Whether every booking will get its settings, if the gaps from here on are served punctually. Then
 // neither the next gap nor an image from before it can show a `missed_write`.
 spec fn Driver.is_on_track(self) -> Bool { attempts.are_on_track(@queue, @history.log, @next_gap) }
+
+// What a gap starts with, if it's the next one to be served.
+spec fn Driver.gap_start(self, frame: PlannedFrame) -> GapStart {
+  GapStart { preview: @preview, log: @history.log, room: @spill.room_in(frame) }
+}
 
 // Returns a driver for a sensor that has just been reset. Nothing else may write its registers.
 pub fn Driver.new() -> Driver {
@@ -227,6 +231,8 @@ pub fn Driver.outstanding(self) -> Size {
 // Only pass a gap while it's still open, or refused writes can overfill a later one. A gap may be
 // skipped, and one that's repeated or known to be over is ignored.
 pub fn Driver.on_gap(edit self, frame: Frame) uses Bus {
+  spec start = (old self).gap_start(frame)
+
   // The log, which labels are proved against, gains exactly what the sensor acknowledged.
   claim @history.log == old @history.log + truth.landings(Bus.write.calls)
 
@@ -287,32 +293,22 @@ pub fn Driver.on_gap(edit self, frame: Frame) uses Bus {
   claim if frame >= old @next_gap
       and old @spill.room_in(frame) == sensor.writes_per_gap
       and truth.were_punctual(frame) {
-    viewfinder.is_served(
-      State { preview: old @preview, log: old @history.log },
-      State { preview: @preview, log: @history.log },
-      @queue,
-      frame,
-    )
+    preview_rules.hold_in_clean_gap(start, @gap_start(frame + 1), @queue, frame)
   }
 
   // If no request needs the gap, a lens that refuses its writes doesn't stop the preview's exposure
   // and gain, or separate them, however little room there is.
   claim if frame >= old @next_gap
-      and viewfinder.leaves_free(@queue, frame + 1)
+      and attempts.leaves_free(@queue, frame + 1)
       and truth.were_punctual_but_for_focus(frame) {
     @spill.landed is none
-      and stuck_lens.is_served(
-        State { preview: old @preview, log: old @history.log },
-        State { preview: @preview, log: @history.log },
-        old @spill.room_in(frame),
-        sensor.writes_per_gap - @spill.writes,
-        frame,
-      )
+      and preview_rules.hold_with_stuck_lens(start, @gap_start(frame + 1), frame)
   }
 
   // Each gap that's served brings the oldest unfinished request nearer to its end.
   claim if frame >= old @next_gap and (old self).finished() < @queue.submitted.size {
-    @finished() > (old self).finished() or @gaps_left() < (old self).gaps_left()
+    @finished() > (old self).finished()
+      or @gaps_to_finish_oldest() < (old self).gaps_to_finish_oldest()
   }
 
   claim terminates
@@ -326,7 +322,8 @@ pub fn Driver.on_gap(edit self, frame: Frame) uses Bus {
   spec oldest = @queue.first_unfinished
   prove if oldest == old @queue.first_unfinished and oldest < @queue.requests.size {
     @queue.is_stalled() == (@queue.requests[oldest].state == :waiting)
-      and attempts.gaps_left(@queue.requests[oldest], frame + 1, true) < (old self).gaps_left()
+      and attempts.gaps_to_finish(@queue.requests[oldest], frame + 1, true)
+        < (old self).gaps_to_finish_oldest()
   }
 
   // If a request is waiting for a whole gap, any write now could take room from the next one too.
@@ -337,8 +334,9 @@ pub fn Driver.on_gap(edit self, frame: Frame) uses Bus {
   spec before = @history
   @spill = writes.send(edit @history, plan.target, frame, room, plan.order)
   proof attempts.gap_keeps_on_track(@queue, plan.target, before.log, @history.log, frame)
-  proof viewfinder.plan_serves(@preview, base, @queue, before, @history, frame)
-  proof stuck_lens.plan_serves(@preview, base, before, @history, room, @spill.writes, frame)
+  proof preview_rules.plan_keeps_them(
+    @preview, base, @queue, before, @history, room, @spill.writes, frame,
+  )
   @preview.set_up = @preview.set_up_by(demand, @history.latest(), frame)
   @next_gap = @spill.landed else (frame + 1)
 

@@ -5,7 +5,6 @@
 
 import ../rules/attempts
 import ../rules/truth
-import ../rules/viewfinder
 import ../sensor { Focus, Frame, Settings }
 import ./history { History }
 import ./queue { Booking, Queue }
@@ -169,9 +168,7 @@ pub fn target(queue: Queue, history: History, now: Frame) -> Settings {
     and attempts.share_a_focus(queue, now)
   claim writes.needed(history.latest(), result) <= sensor.writes_per_gap
   claim every request in queue.requests.items() {
-    if request.state is :booked(frame) {
-      attempts.is_served_by(result, frame, request.settings, now)
-    }
+    if request.state is :booked(frame) { attempts.is_met_by(result, frame, request.settings, now) }
   }
 
   claim is_target(result, queue, history.latest(), now)
@@ -189,9 +186,9 @@ pub fn target(queue: Queue, history: History, now: Frame) -> Settings {
 // Whether a target leaves alone the gain and the focus that no request needs, and keeps the lens
 // still for a picture in the next frame.
 pub spec fn is_target(target: Settings, queue: Queue, held: Registers, now: Int) -> Bool {
-  if viewfinder.is_booked(queue, now + 1) { return target.focus == held.lens.to }
+  if attempts.is_booked(queue, now + 1) { return target.focus == held.lens.to }
   target.gain == held.gain
-    and if viewfinder.leaves_free(queue, now + 2) { target.focus == held.lens.to }
+    and if attempts.leaves_free(queue, now + 2) { target.focus == held.lens.to }
 }
 
 // What the requests need of a gap: whether one has frame now + 1, and whether one has a later frame
@@ -204,10 +201,10 @@ pub table Demand | has_next_frame: Bool | needs_later_frame: Bool {
 }
 
 pub fn demand(queue: Queue, now: Frame) -> Demand {
-  claim result.has_next_frame == viewfinder.is_booked(queue, now + 1)
-  claim result.needs_later_frame == not viewfinder.leaves_free(queue, now + 2)
+  claim result.has_next_frame == attempts.is_booked(queue, now + 1)
+  claim result.needs_later_frame == not attempts.leaves_free(queue, now + 2)
   claim (result.has_next_frame or result.needs_later_frame)
-    == not viewfinder.leaves_free(queue, now + 1)
+    == not attempts.leaves_free(queue, now + 1)
 
   needs_later_frame = queue.has_waiting() or upcoming(queue, now + 1) is not none
   if booked_for(queue, now + 1) is none {

@@ -3,7 +3,7 @@
 import ../rules/truth
 import ../sensor { Bus, Exposure, Frame, FrameLength, Label, Settings, Write }
 import ./history { History }
-import ./registers { Registers }
+import ./registers { PlannedFrame, Registers }
 
 // How many more writes fit in a gap.
 pub type Room = Int where 0 <= it <= sensor.writes_per_gap
@@ -14,7 +14,7 @@ pub type Room = Int where 0 <= it <= sensor.writes_per_gap
 pub data Spill { writes: Room = 0, landed: Frame? = none }
 
 // Returns the room that a gap is sure to have, if it's the next one to be served.
-pub fn Spill.room_in(self, frame: Frame) -> Room {
+pub fn Spill.room_in(self, frame: PlannedFrame) -> Room {
   is_over = @landed is some(landed) and landed < frame
   if is_over { sensor.writes_per_gap } else { sensor.writes_per_gap - @writes }
 }

@@ -1,5 +1,5 @@
-// When an attempt to take a picture is spoiled, and what that may cost its request. The claims
-// about retries and failures are stated in these terms, and none of this is compiled.
+// What an attempt to take a picture needs, when it's spoiled, and what that may cost its request.
+// The claims about bookings and retries are stated in these terms, and none of this is compiled.
 
 import ../core/queue { Fault, Queue, Request }
 import ../core/registers { PlannedFrame }
@@ -32,6 +32,17 @@ pub spec fn fault_at_gap(request: Request, log: [Landing], now: Int) -> Fault? {
   if truth.can_have(frame, request.settings, log, now) { none } else { :missed_write }
 }
 
+// Whether no request is waiting, or has this frame or a later one.
+pub spec fn leaves_free(queue: Queue, frame: Int) -> Bool {
+  every request in queue.requests.items() {
+    request.state != :waiting and if request.state is :booked(due) { due < frame }
+  }
+}
+
+pub spec fn is_booked(queue: Queue, frame: Int) -> Bool {
+  any request in queue.requests.items() { request.state is :booked(due) and due == frame }
+}
+
 // Whether every booking can still have its settings, as the gap of frame `now` opens.
 pub spec fn are_on_track(queue: Queue, log: [Landing], now: Int) -> Bool {
   every request in queue.requests.items() {
@@ -51,7 +62,7 @@ pub spec fn share_a_focus(queue: Queue, now: Int) -> Bool {
 }
 
 // Whether a booking needs nothing more from the gap of frame `now` than these settings.
-pub spec fn is_served_by(target: Settings, frame: Int, wanted: Settings, now: Int) -> Bool {
+pub spec fn is_met_by(target: Settings, frame: Int, wanted: Settings, now: Int) -> Bool {
   (frame <= now or target.focus == wanted.focus)
     and (frame != now + 1 or target.gain == wanted.gain)
     and (frame != now + 2 or target.exposure == wanted.exposure)
@@ -68,7 +79,7 @@ pub proof fn gap_keeps_on_track(
 ) {
   require are_on_track(queue, before, now), truth.same_before(before, after, now)
   require every request in queue.requests.items() {
-    if request.state is :booked(frame) { is_served_by(target, frame, request.settings, now) }
+    if request.state is :booked(frame) { is_met_by(target, frame, request.settings, now) }
   }
 
   claim if has_landed(target, after, now) { are_on_track(queue, after, now + 1) }
@@ -84,7 +95,7 @@ spec fn has_landed(target: Settings, log: [Landing], now: Int) -> Bool {
 // A limit on the gaps that a request needs, once it's the oldest unfinished one. An attempt waits
 // for at most one gap, is booked in the next for at most 5 frames on, and is given up 13 after
 // that.
-pub spec fn gaps_left(request: Request, next_gap: Int, is_gap_whole: Bool) -> Int {
+pub spec fn gaps_to_finish(request: Request, next_gap: Int, is_gap_whole: Bool) -> Int {
   this_attempt = if request.state is :booked(frame) {
     max(frame + 13 - next_gap, 0) + 1
   } else if is_gap_whole {
