@@ -33,8 +33,8 @@ pub unique type Driver {
   queue: Queue,
   preview: Preview,
 
-  // The current frame. The gaps of earlier frames have been served, or are known to be over.
-  next_gap: PlannedFrame,
+  // The gaps of earlier frames have been served, or are known to be over.
+  current_frame: PlannedFrame,
   spill: Spill,
 
   // Every setting that the preview has been given, which only proofs can see.
@@ -48,7 +48,7 @@ pub unique type Driver {
   claim every pub method except [on_gap] { @history.log == old @history.log }
   claim every pub method except [on_gap] { @spill == old @spill }
   claim every pub method except [on_image] { @queue.received == old @queue.received }
-  claim every pub method except [on_gap, on_image] { @next_gap == old @next_gap }
+  claim every pub method except [on_gap, on_image] { @current_frame == old @current_frame }
   claim every pub method except [on_gap] { @preview.set_up == old @preview.set_up }
   claim every pub method except [set_preview, stop_preview] {
     @preview.wanted == old @preview.wanted
@@ -64,7 +64,7 @@ pub unique type Driver {
 
   // Every label that has been given out is still true, whatever has been written since.
   claim every image in @queue.received {
-    image.label.frame <= @next_gap and truth.is_true_label(image.label, @history.log)
+    image.label.frame <= @current_frame and truth.is_true_label(image.label, @history.log)
   }
 
   // No frame takes more writes than fit in its gap, however many calls they came from.
@@ -73,9 +73,9 @@ pub unique type Driver {
   }
 
   // A gap that's still to come has had at most one write land in it, which the spill accounts for.
-  claim if @spill.landed is some(landed) { landed <= @next_gap and @spill.writes > 0 }
+  claim if @spill.landed is some(landed) { landed <= @current_frame and @spill.writes > 0 }
   claim every frame: Frame {
-    if frame >= @next_gap {
+    if frame >= @current_frame {
       truth.writes_in(@history.log, frame) <= if @spill.landed == frame { 1 } else { 0 }
     }
   }
@@ -97,11 +97,11 @@ pub unique type Driver {
   claim if @preview.wanted is some(wanted) { @previews.has(wanted) }
   claim if @preview.set_up is some(set_up) {
     @previews.has(set_up.settings)
-      and set_up.settings.exposure == truth.exposure_by(@history.log, @next_gap)
+      and set_up.settings.exposure == truth.exposure_by(@history.log, @current_frame)
   }
 
-  claim @history.last_landing() <= @next_gap and @queue.last_picture <= @next_gap
-  claim attempts.share_a_focus(@queue, @next_gap - 1)
+  claim @history.last_landing() <= @current_frame and @queue.last_picture <= @current_frame
+  claim attempts.share_a_focus(@queue, @current_frame - 1)
   claim every pub method except [on_gap, on_image] {
     if (old self).is_on_track() { @is_on_track() }
   }
@@ -120,7 +120,7 @@ pub unique type Driver {
   }
 
   claim every request in @queue.requests.items() {
-    if request.state is :booked(frame) { frame < @next_gap + registers.longest_lead }
+    if request.state is :booked(frame) { frame < @current_frame + registers.longest_lead }
   }
 
 // How many requests have finished, up to the oldest that hasn't.
@@ -129,12 +129,24 @@ spec fn Driver.finished(self) -> Int { @queue.reported + @queue.first_unfinished
 // A limit on the gaps that can be served before the oldest unfinished request finishes.
 spec fn Driver.gaps_to_finish_oldest(self) -> Int {
   oldest = @queue.requests.items().get(@queue.first_unfinished) else return 0
-  attempts.gaps_to_finish(oldest, @next_gap, @spill.writes == 0)
+  attempts.gaps_to_finish(oldest, @current_frame, @is_whole(@current_frame))
 }
 
 // Whether every booking will get its settings, if the gaps from here on are served punctually. Then
 // neither the next gap nor an image from before it can show a `missed_write`.
-spec fn Driver.is_on_track(self) -> Bool { attempts.are_on_track(@queue, @history.log, @next_gap) }
+spec fn Driver.is_on_track(self) -> Bool {
+  attempts.are_on_track(@queue, @history.log, @current_frame)
+}
+
+// Whether a gap has room for three writes, if it's the next one to be served.
+spec fn Driver.is_whole(self, frame: Int) -> Bool {
+  @spill.writes == 0 or (@spill.landed is some(landed) and landed < frame)
+}
+
+// Whether the gap that this driver goes on to serve is whole, and has only punctual writes.
+spec fn Driver.is_clean(self, frame: Int) -> Bool {
+  @is_whole(frame) and truth.were_punctual(frame)
+}
 
 // What a gap starts with, if it's the next one to be served.
 spec fn Driver.gap_start(self, frame: PlannedFrame) -> GapStart {
@@ -144,14 +156,14 @@ spec fn Driver.gap_start(self, frame: PlannedFrame) -> GapStart {
 // Returns a driver for a sensor that has just been reset. Nothing else may write its registers.
 pub fn Driver.new() -> Driver {
   claim result.history.log == [] and result.queue.submitted == [] and result.queue.reported == 0
-  claim result.queue.received == [] and result.next_gap == 0 and result.spill == Spill {}
+  claim result.queue.received == [] and result.current_frame == 0 and result.spill == Spill {}
   claim result.preview == Preview {} and result.previews == [] and result.queue.canceled == []
 
   Driver {
     history: History.new(),
     queue: Queue.new(),
     preview: Preview {},
-    next_gap: 0,
+    current_frame: 0,
     spill: Spill {},
     previews: proof_only([]),
   }
@@ -231,13 +243,14 @@ pub fn Driver.outstanding(self) -> Size {
 // Only pass a gap while it's still open, or refused writes can overfill a later one. A gap may be
 // skipped, and one that's repeated or known to be over is ignored.
 pub fn Driver.on_gap(edit self, frame: Frame) uses Bus {
+  // A gap is served unless it's repeated or known to be over.
+  spec is_served = frame >= old @current_frame
   spec start = (old self).gap_start(frame)
 
   // The log, which labels are proved against, gains exactly what the sensor acknowledged.
   claim @history.log == old @history.log + truth.landings(Bus.write.calls)
 
-  // The writes fit in the gap: there are few enough, none follows a late one, and no gap is served
-  // twice.
+  // The writes fit in the gap: there are few enough, and none follows a late one.
   claim Bus.write.calls.size <= sensor.writes_per_gap
   claim before Bus.write(_) {
     every Bus.write(_) returned answer {
@@ -247,40 +260,42 @@ pub fn Driver.on_gap(edit self, frame: Frame) uses Bus {
 
   // They also fit beside the writes of the last gap that may have gone into this one. Those count
   // even if they were refused, unless a late write's answer shows that they were over sooner.
-  claim if frame >= old @next_gap and (old @spill.landed is none or old @spill.landed == frame) {
+  claim if is_served and (old @spill.landed is none or old @spill.landed == frame) {
     old @spill.writes + Bus.write.calls.size <= sensor.writes_per_gap
   }
 
-  claim if frame >= old @next_gap {
+  // The spill counts the writes of this gap that may have gone into a later one.
+  claim if is_served {
     @spill.writes == truth.unplaced(Bus.write.calls, frame)
       and if @spill.landed is some(landed) {
         last Bus.write returned answer and answer == :landed(landed)
       }
   }
 
-  claim @next_gap >= max(old @next_gap, frame + 1)
-    and if frame < old @next_gap { Bus.write never called and identical(self, old self) }
+  // No gap is served twice.
+  claim @current_frame >= max(old @current_frame, frame + 1)
+    and if not is_served { Bus.write never called and identical(self, old self) }
 
   // The driver never takes the sensor to be further on than it has been told.
-  claim @next_gap == max(old @next_gap, frame + 1)
-    or last Bus.write returned answer and answer == :landed(@next_gap)
+  claim @current_frame == max(old @current_frame, frame + 1)
+    or last Bus.write returned answer and answer == :landed(@current_frame)
 
   // A request is only retried or failed for a real fault.
   claim @queue.requests.size == old @queue.requests.size
   claim every at, was in (old @queue.requests).items() {
     now = @queue.requests[at]
     fault = attempts.fault_at_gap(was, old @history.log, frame)
-    if frame >= old @next_gap {
+    if is_served {
       attempts.is_fair(was, now, fault)
         and if now.state is :booked(due) { due > frame or (now == was and fault is none) }
     }
   }
 
-  // If the gap is whole and its writes are punctual, every booking is left on track, whatever went
-  // wrong before, and the frame that they set up is no longer than its exposure needs.
-  claim if frame >= old @next_gap and old @spill.writes == 0 and truth.were_punctual(frame) {
+  // A clean gap leaves every booking on track, whatever went wrong before, and the frame that it
+  // sets up is no longer than its exposure needs.
+  claim if is_served and (old self).is_clean(frame) {
     @is_on_track()
-      and @next_gap == frame + 1
+      and @current_frame == frame + 1
       and @spill.writes == 0
       and truth.frame_length_by(@history.log, frame) == max(
         truth.exposure_by(@history.log, frame) + sensor.exposure_margin,
@@ -288,17 +303,14 @@ pub fn Driver.on_gap(edit self, frame: Frame) uses Bus {
       )
   }
 
-  // Such a gap also does all that it should for the preview. So does one that's whole because the
-  // last gap's late write landed before it.
-  claim if frame >= old @next_gap
-      and old @spill.room_in(frame) == sensor.writes_per_gap
-      and truth.were_punctual(frame) {
+  // It also does all that it should for the preview.
+  claim if is_served and (old self).is_clean(frame) {
     preview_rules.hold_in_clean_gap(start, @gap_start(frame + 1), @queue, frame)
   }
 
   // If no request needs the gap, a lens that refuses its writes doesn't stop the preview's exposure
   // and gain, or separate them, however little room there is.
-  claim if frame >= old @next_gap
+  claim if is_served
       and attempts.leaves_free(@queue, frame + 1)
       and truth.were_punctual_but_for_focus(frame) {
     @spill.landed is none
@@ -306,14 +318,14 @@ pub fn Driver.on_gap(edit self, frame: Frame) uses Bus {
   }
 
   // Each gap that's served brings the oldest unfinished request nearer to its end.
-  claim if frame >= old @next_gap and (old self).finished() < @queue.submitted.size {
+  claim if is_served and (old self).finished() < @queue.submitted.size {
     @finished() > (old self).finished()
       or @gaps_to_finish_oldest() < (old self).gaps_to_finish_oldest()
   }
 
   claim terminates
 
-  if frame < @next_gap { return }
+  if frame < @current_frame { return }
   var room = @spill.room_in(frame)
   schedule.review(edit @queue, @history, frame)
   schedule.book(edit @queue, @history, frame, room)
@@ -333,12 +345,13 @@ pub fn Driver.on_gap(edit self, frame: Frame) uses Bus {
   plan = @preview.plan(base, demand, @history, frame)
   spec before = @history
   @spill = writes.send(edit @history, plan.target, frame, room, plan.order)
+
   proof attempts.gap_keeps_on_track(@queue, plan.target, before.log, @history.log, frame)
   proof preview_rules.plan_keeps_them(
     @preview, base, @queue, before, @history, room, @spill.writes, frame,
   )
   @preview.set_up = @preview.set_up_by(demand, @history.latest(), frame)
-  @next_gap = @spill.landed else (frame + 1)
+  @current_frame = @spill.landed else (frame + 1)
 
   // This step keeps the proof quick.
   prove if @preview.set_up is some(set_up) {
@@ -357,7 +370,7 @@ pub fn Driver.on_gap(edit self, frame: Frame) uses Bus {
 // If you doubt an image's number, pass it as damaged. An intact image's number is believed, and
 // every gap before it is ignored from then on.
 pub fn Driver.on_image(edit self, frame: Frame, is_intact: Bool = true) -> Label? {
-  spec is_ignored = not is_intact and frame > old @next_gap
+  spec is_ignored = not is_intact and frame > old @current_frame
 
   // A label is true. Unless its image is ignored, any frame that's recent or that a request is
   // waiting for gets one.
@@ -365,13 +378,14 @@ pub fn Driver.on_image(edit self, frame: Frame, is_intact: Bool = true) -> Label
     label.frame == frame and truth.is_true_label(label, @history.log)
   }
 
-  claim if frame >= old @next_gap - 13 and not is_ignored { result is not none }
+  claim if frame >= old @current_frame - 13 and not is_ignored { result is not none }
   claim every was in (old @queue.requests).items() {
     if was.state is :booked(due) and due == frame and not is_ignored { result is not none }
   }
 
   // Only an intact image can show that a gap is over, so no damaged one gets a gap ignored.
-  claim @next_gap == if is_intact { max(old @next_gap, frame) } else { old @next_gap }
+  claim @current_frame
+    == if is_intact { max(old @current_frame, frame) } else { old @current_frame }
 
   // An image that's ignored might as well not have been passed.
   claim if is_ignored { result is none and identical(self, old self) }
@@ -393,7 +407,7 @@ pub fn Driver.on_image(edit self, frame: Frame, is_intact: Bool = true) -> Label
   }
 
   // Unless it shows that a gap was skipped, an image finds every write in place.
-  claim if (old self).is_on_track() and frame <= old @next_gap {
+  claim if (old self).is_on_track() and frame <= old @current_frame {
     @is_on_track() and every was in (old @queue.requests).items() {
       if result is some(label) {
         attempts.fault_in_image(was, label, is_intact) != :missed_write
@@ -405,8 +419,8 @@ pub fn Driver.on_image(edit self, frame: Frame, is_intact: Bool = true) -> Label
   claim never panics
   claim terminates
 
-  if not is_intact and frame > @next_gap { return none }
-  @next_gap = max(@next_gap, frame)
+  if not is_intact and frame > @current_frame { return none }
+  @current_frame = max(@current_frame, frame)
   label = try @history.label(frame)
   @queue.receive(label, is_intact)
   label

@@ -115,6 +115,7 @@ pub fn send(
   }
 
   claim Bus.write.calls.size <= room and result.writes == truth.unplaced(Bus.write.calls, frame)
+  claim result.writes <= room
   claim if result.landed is not none { result.writes > 0 }
   claim every other: Frame {
     truth.writes_in(history.log, other)

@@ -95,9 +95,9 @@ spec fn has_landed(target: Settings, log: [Landing], now: Int) -> Bool {
 // A limit on the gaps that a request needs, once it's the oldest unfinished one. An attempt waits
 // for at most one gap, is booked in the next for at most 5 frames on, and is given up 13 after
 // that.
-pub spec fn gaps_to_finish(request: Request, next_gap: Int, is_gap_whole: Bool) -> Int {
+pub spec fn gaps_to_finish(request: Request, current_frame: Int, is_gap_whole: Bool) -> Int {
   this_attempt = if request.state is :booked(frame) {
-    max(frame + 13 - next_gap, 0) + 1
+    max(frame + 13 - current_frame, 0) + 1
   } else if is_gap_whole {
     19
   } else {
