@@ -4,6 +4,7 @@
 import random
 import ../sensor { Frame, Settings }
 import ../simulator { Delivery }
+import ./buses { stuck_lens }
 import ./rig { Rig, shot }
 
 // With few values, a request often finds some of its settings already in place.
@@ -183,16 +184,16 @@ test "whatever went wrong before, the preview recovers though the lens refuses i
 ) {
   var rng = random.new(seed), rig = Rig { image_lag: lag }
   for step in preview_steps(seed, has_requests: true)[..200] {
-    if rng.below(10) == 0 { rig.focus_refusals = rng.below(30) }
+    if rng.below(10) == 0 { rig.lens.refusals = rng.below(30) }
     rig.perform(step, retries)
     if rng.below(10) > 0 or rig.driver.outstanding() > 0 { continue }
     for _ in 0..8 { rig.step() }
   }
 
-  rig.focus_refusals = Size.largest()
+  rig.lens = stuck_lens
   rig.set_preview(shot(exposures[rng.below(3)], gains[rng.below(3)], 100))
   rig.finish()
-  while rig.fair_gaps < 10 { rig.step() }
+  while rig.promises.gaps_punctual_but_for_focus < 10 { rig.step() }
 }
 
 // Returns a long run with more requests than the sensor can take, some of which are canceled.

@@ -4,6 +4,8 @@
 import framesync { Driver, Outcome }
 import ../sensor { Bus, Exposure, Focus, Frame, Gain, Label, Settings, Write }
 import ../simulator { Sensor }
+import ./buses { FaultyLens, Tap }
+import ./promises { Promises }
 
 // Whether a frame's gap or its images are passed first. README.md tells users to pass the images
 // that have arrived first, but an image can also arrive just after the gap. Most tests take that
@@ -12,6 +14,7 @@ pub type CallOrder = gap_first | images_first
 
 pub data Rig {
   chip: Sensor = Sensor.new(),
+  lens: FaultyLens = FaultyLens {},
   driver: Driver = Driver.new(),
   order: CallOrder = :gap_first,
   requests: List<Settings> = [],
@@ -32,9 +35,6 @@ pub data Rig {
   // The numbers that damaged images arrive with, where those aren't their own.
   wrong_numbers: Map<Frame, Frame> = Map(),
 
-  // How many of the coming writes of focus the lens refuses, at once and on its own.
-  focus_refusals: Size = 0,
-
   // The README's current frame, worked out from what the driver has been told.
   current_frame: Frame = 0,
 
@@ -42,20 +42,9 @@ pub data Rig {
   writes: List<(Frame, Write)> = [],
   labels: List<Label> = [],
 
-  // The preview, and all the settings that it has had.
-  preview: Settings? = none,
+  // All the settings that the preview has had.
   previews: List<Settings> = [],
-
-  // The whole, punctual gaps in a row in which the preview was left alone with no request
-  // outstanding, and the frames that those promise it. A fair gap is the same, except that it may
-  // be short of room, and its focus may be refused.
-  calm_gaps: Size = 0,
-  fair_gaps: Size = 0,
-  promised: Map<Int, Settings> = Map(),
-
-  // The last gap that was served, and the last one that its writes may have taken room from.
-  last_gap: Int = -1,
-  spilled_into: Int = -1,
+  promises: Promises = Promises {},
 }
 
 pub fn shot(exposure: Exposure, gain: Gain, focus: Focus = 0) -> Settings {
@@ -82,15 +71,13 @@ pub fn Rig.cancel(edit self, request: Size) -> Bool {
 
 pub fn Rig.set_preview(edit self, settings: Settings) {
   @driver.set_preview(settings)
-  @preview = settings
   @previews.push(settings)
-  @calm_gaps = 0
-  @fair_gaps = 0
+  @promises.set_preview(settings)
 }
 
 pub fn Rig.stop_preview(edit self) {
   @driver.stop_preview()
-  @preview = none
+  @promises.set_preview(none)
 }
 
 // Runs to the next gap, and passes it and the images that have arrived.
@@ -108,79 +95,32 @@ pub fn Rig.run_through(edit self, frame: Frame) {
   while @truth.size <= frame { @step() }
 }
 
-// Notes one gap's writes on their way to the sensor. Reading `Bus.write.calls` at every gap would
-// take more memory than a long test has.
-type Tap {
-  focus_refusals: Size,
-  writes: List<Write> = [],
-  answers: List<Bus.write> = [],
-  last_landing: Frame = 0,
-}
-
-Tap is Bus {
-  fn write(edit self, write: Write) -> Bus.write {
-    is_refused = write is :focus(_) and @focus_refusals > 0
-    if is_refused { @focus_refusals -= 1 }
-    answer: Bus.write = if is_refused { :refused } else { Bus.write(write) }
-    @writes.push(write)
-    @answers.push(answer)
-    if answer is :landed(frame) { @last_landing = frame }
-    answer
-  }
-}
-
 pub fn Rig.serve(edit self, frame: Frame) {
-  var tap = Tap { focus_refusals: @focus_refusals }
+  var tap = Tap {}
   with Bus = edit @chip {
-    with Bus = edit tap { @driver.on_gap(frame) }
+    with Bus = edit @lens {
+      with Bus = edit tap { @driver.on_gap(frame) }
+    }
   }
 
-  @focus_refusals = tap.focus_refusals
-  for write in tap.writes { @writes.push((frame, write)) }
   if frame >= @current_frame {
-    @count_fair_gaps(frame, tap)
-    @count_calm_gaps(frame, tap.answers)
+    @promises.note_gap(frame, tap.sent, has_requests: @outcomes.size < @requests.size)
   }
 
-  @current_frame = max(@current_frame, max(frame + 1, tap.last_landing))
+  @current_frame = max(@current_frame, frame + 1)
+  for sent in tap.sent {
+    @writes.push((frame, sent.write))
+    if sent.answer is :landed(landed) { @current_frame = max(@current_frame, landed) }
+  }
+
   expect @chip.overruns == 0
   @collect_reports()
-}
-
-fn Rig.count_fair_gaps(edit self, frame: Frame, tap: Tap) {
-  if frame != @last_gap + 1 { @fair_gaps = 0 }
-  var is_fair = @outcomes.size == @requests.size
-  for at, answer in tap.answers {
-    is_refused_focus = answer == :refused and tap.writes[at] is :focus(_)
-    if answer != :landed(frame) and not is_refused_focus { is_fair = false }
-  }
-
-  @fair_gaps = if is_fair { @fair_gaps + 1 } else { 0 }
-  if @fair_gaps >= 6 and @preview is some(settings) { @promised[frame + 1] = settings }
-}
-
-fn Rig.count_calm_gaps(edit self, frame: Frame, answers: [Bus.write]) {
-  if frame != @last_gap + 1 { @calm_gaps = 0 }
-  is_calm = frame > @spilled_into
-    and answers.all(answer => answer == :landed(frame))
-    and @outcomes.size == @requests.size
-  @calm_gaps = if is_calm { @calm_gaps + 1 } else { 0 }
-  if @calm_gaps >= 3 and @preview is some(settings) { @promised[frame + 1] = settings }
-
-  @last_gap = frame
-  @spilled_into = match answers.last() {
-    none => frame
-    some(:landed(landed)) => landed
-    some(:refused) => Int.max_value()
-  }
 }
 
 pub fn Rig.hand_over_images(edit self) {
   while @chip.next_image() is some(image) {
     @truth.push(image)
-    if @promised.get(image.frame) is some(settings) {
-      expect image.exposure == settings.exposure and image.gain == settings.gain
-    }
+    @promises.expect_kept(image)
   }
 
   while @images_handled < @truth.size - @image_lag {

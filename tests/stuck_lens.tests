@@ -2,11 +2,12 @@
 
 import random
 import ../sensor { Settings }
+import ./buses { stuck_lens }
 import ./rig { Rig, shot }
 
 // Returns a rig whose lens is stuck, and that has run a preview up to a gap that it hasn't served.
 fn stuck_until(gap: Size) -> Rig {
-  var rig = Rig { focus_refusals: Size.largest() }
+  var rig = Rig { lens: stuck_lens }
   rig.set_preview(shot(8000, 64, 100))
   for _ in 0..gap { rig.step() }
   rig
@@ -25,7 +26,7 @@ test "a stuck lens costs the preview only its focus" {
 
 test "a lens that comes free gets the preview's focus" {
   var rig = stuck_until(10)
-  rig.focus_refusals = 0
+  rig.lens.refusals = 0
   rig.run_through(40)
   expect rig.truth[10..13].map(image => image.lens) == [:settled(0), :moving(0, 100), :settled(100)]
   expect rig.writes.last() == (10, :focus(100))
@@ -48,7 +49,7 @@ test "a picture can be taken where the lens is stuck, and the preview is back af
 }
 
 test "a change of gain alone shows late, if a refused focus took its room" {
-  var rig = Rig { order: :images_first, focus_refusals: Size.largest() }
+  var rig = Rig { order: :images_first, lens: stuck_lens }
   rig.set_preview(shot(1000, 64, 100))
   rig.run_through(40)
   expect rig.writes_in(0) == [:focus(100), :focus(100), :focus(100)]
@@ -58,7 +59,7 @@ test "a change of gain alone shows late, if a refused focus took its room" {
 }
 
 test "a stopped preview's focus isn't tried again" {
-  var rig = Rig { order: :images_first, focus_refusals: Size.largest() }
+  var rig = Rig { order: :images_first, lens: stuck_lens }
   rig.set_preview(shot(2000, 64, 100))
   rig.run_through(5)
   rig.stop_preview()
@@ -68,7 +69,7 @@ test "a stopped preview's focus isn't tried again" {
 }
 
 test "a request that needs the stuck lens to move fails, and the next gets its picture" {
-  var rig = Rig { order: :images_first, focus_refusals: Size.largest() }
+  var rig = Rig { order: :images_first, lens: stuck_lens }
   rig.submit([shot(500, 32, 100), shot(2000, 64)], retries: 0)
   rig.finish()
   expect rig.writes_in(0) == [:focus(100), :focus(100), :focus(100)]
@@ -92,8 +93,8 @@ test "a refused focus never separates a preview's gain from its exposure" (seed:
       else => {}
     }
 
-    if rng.below(5) == 0 { rig.focus_refusals = rng.below(20) }
-    preview_at_gap.push(rig.preview)
+    if rng.below(5) == 0 { rig.lens.refusals = rng.below(20) }
+    preview_at_gap.push(rig.promises.preview)
     rig.step()
   }
 
