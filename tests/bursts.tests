@@ -23,7 +23,8 @@ test "only the frames with long exposures are stretched" {
   var rig = run([shot(65_527, 16), shot(100, 32), shot(5000, 16), shot(9000, 16)])
   rig.step()
   expect rig.picture_frames() == [2, 3, 4, 5]
-  expect rig.truth.map(image => image.frame_length) == [3333, 3333, 65_535, 3333, 5008, 9008, 3333]
+  expect rig.record.truth.map(image => image.frame_length)
+    == [3333, 3333, 65_535, 3333, 5008, 9008, 3333]
 }
 
 test "a picture waits for the lens, and for no longer" {
@@ -33,7 +34,8 @@ test "a picture waits for the lens, and for no longer" {
 
 test "the frames between long exposures run at the full rate while the lens travels" {
   rig = run([shot(9000, 16, 0), shot(9000, 16, 1023)])
-  expect rig.truth[2..].map(image => image.frame_length) == [9008, 3333, 3333, 3333, 3333, 9008]
+  expect rig.record.truth[2..].map(image => image.frame_length)
+    == [9008, 3333, 3333, 3333, 3333, 9008]
 }
 
 test "a burst can go from the highest settings to the lowest" {
@@ -42,7 +44,7 @@ test "a burst can go from the highest settings to the lowest" {
   rig.run_through(20)
   expect rig.picture_frames() == [5, 10]
   expect rig.pairs()[6..=9].all(pair => pair == (3325, 256))
-  for image in rig.truth {
+  for image in rig.record.truth {
     expect image.frame_length == if image.frame == 5 { 65_535 } else { 3333 }
   }
 }
@@ -61,7 +63,7 @@ test "every burst runs as fast as the sensor allows" (shots: List<(Settings, Boo
 
   rig = run(burst)
   expect rig.picture_frames() == frames
-  for image in rig.truth {
+  for image in rig.record.truth {
     needed = if frames.has(image.frame) { Int(image.exposure) + 8 } else { 0 }
     expect image.frame_length == max(needed, 3333)
   }

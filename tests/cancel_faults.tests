@@ -2,17 +2,18 @@
 
 import framesync { Outcome }
 import ../sensor { Bus, Write }
+import ./link { Link }
 import ./rig { Rig, shot }
 
 const a = shot(500, 32)
 const c = shot(2000, 16)
 
 test "a request that has failed can't be canceled, even if it can't be reported yet" {
-  var rig = Rig { image_lag: 5 }
+  var rig = Rig { link: Link { lag: 5 } }
   rig.chip.deliver_next([:on_time, :on_time, :late(1)])
   rig.submit([a, c], retries: 0)
   rig.run_through(3)
-  expect rig.outcomes == [] and not rig.cancel(1)
+  expect rig.record.outcomes == [] and not rig.cancel(1)
 
   // The failure is ready as soon as the request before it is canceled.
   expect rig.cancel(0)
@@ -27,7 +28,7 @@ test "a canceled request's refused writes aren't sent again" {
   rig.run_through(0)
   expect rig.cancel(0)
   rig.run_through(20)
-  expect rig.writes.all(((gap, _)) => gap == 0)
+  expect rig.record.writes.all(((gap, _)) => gap == 0)
 }
 
 test "a frame that was stretched for an exposure that never landed is shortened again" {
@@ -37,11 +38,11 @@ test "a frame that was stretched for an exposure that never landed is shortened 
   rig.run_through(0)
   expect rig.cancel(0)
   rig.run_through(20)
-  expect rig.writes == [(0, :frame_length(9008)), (1, :frame_length(3333))]
+  expect rig.record.writes == [(0, :frame_length(9008)), (1, :frame_length(3333))]
 }
 
 test "a request that's waiting for its retry can be canceled, and the next is retaken for free" {
-  var rig = Rig { damaged: Set.of([2]) }
+  var rig = Rig { link: Link { damaged: Set.of([2]) } }
   rig.submit([a])
   rig.submit([c], retries: 0)
   rig.run_through(2)
@@ -51,12 +52,12 @@ test "a request that's waiting for its retry can be canceled, and the next is re
 }
 
 test "an earlier request's retry doesn't revive a canceled one" {
-  var rig = Rig { image_lag: 3, damaged: Set.of([2]) }
+  var rig = Rig { link: Link { lag: 3, damaged: Set.of([2]) } }
   rig.submit([a, shot(8000, 64), c])
   rig.run_through(4)
   expect rig.cancel(1)
   rig.finish()
-  expect rig.picture_frames() == [8, 9] and rig.outcomes[1] == :canceled
+  expect rig.picture_frames() == [8, 9] and rig.record.outcomes[1] == :canceled
 }
 
 // The first one's gain is late, so the second one's exposure isn't sent. NOTES.md settles this.
@@ -69,7 +70,7 @@ test "a request pays for its own spoiled frame, if the one before it has been ca
   rig.run_through(1)
   expect rig.cancel(0)
   rig.finish()
-  expect (rig.outcomes[1] == :failed(:missed_write)) == (retries == 0)
+  expect (rig.record.outcomes[1] == :failed(:missed_write)) == (retries == 0)
 }
 
 type DeadBus {}
@@ -81,7 +82,7 @@ DeadBus is Bus {
 // The first request needs no write, and waits in vain for its images. Each of the others fails as
 // soon as it's tried.
 test "35 requests are tried behind one that's stuck, however many between them are canceled" {
-  var rig = Rig { lost: Set.of(List.filled_by(400, frame => frame)) }
+  var rig = Rig { link: Link { lost: Set.of(List.filled_by(400, frame => frame)) } }
   rig.submit([shot(1000, 16)], retries: 1000)
   rig.submit(List.filled(200, shot(1000, 32)), retries: 0)
   for request in 2..=200 by 2 { expect rig.cancel(request) }
@@ -91,7 +92,7 @@ test "35 requests are tried behind one that's stuck, however many between them a
   }
 
   rig.finish()
-  expect rig.outcomes.filter(outcome => outcome != :canceled)[1..36]
+  expect rig.record.outcomes.filter(outcome => outcome != :canceled)[1..36]
     == List.filled(35, Outcome.failed(:missed_write))
   expect rig.picture_frames().size == 1 + 65
 }

@@ -3,6 +3,7 @@
 
 import framesync { Outcome }
 import ../sensor { Bus, Frame, Label, Write }
+import ./link { Link }
 import ./rig { Rig, shot }
 
 // Without faults, this gets frames 2, 3 and 4.
@@ -10,7 +11,7 @@ const burst = [shot(500, 32), shot(2000, 64), shot(3000, 16)]
 
 // Returns the burst's run, when frame 2's image has had one bit of its number flipped.
 fn run_with_flipped_bit(retries: Size) -> Rig {
-  var rig = Rig { lost: Set.of([2]) }
+  var rig = Rig { link: Link { lost: Set.of([2]) } }
   rig.submit(burst, retries)
   for _ in 0..=2 { rig.step() }
   expect rig.driver.on_image(1026, is_intact: false) is none
@@ -24,7 +25,7 @@ test "a damaged image whose number is far ahead costs only a retry" {
 
 test "without retries, only the request whose image was ignored is lost" {
   rig = run_with_flipped_bit(retries: 0)
-  expect rig.outcomes[0] == :failed(:lost)
+  expect rig.record.outcomes[0] == :failed(:lost)
   expect rig.picture_frames() == [3, 4]
 }
 
@@ -38,13 +39,13 @@ test "a damaged image that's just above the current frame spoils nothing" {
 }
 
 test "a damaged image of the current frame counts, even before its gap" {
-  var rig = Rig { lost: Set.of([2]) }
+  var rig = Rig { link: Link { lost: Set.of([2]) } }
   rig.submit(burst, retries: 0)
   for _ in 0..=1 { rig.step() }
   expect rig.driver.on_image(2, is_intact: false)
     == Label { frame: 2, exposure: 500, frame_length: 3333, gain: 32, lens: :settled(0) }
   rig.finish()
-  expect rig.outcomes[0] == :failed(:damaged)
+  expect rig.record.outcomes[0] == :failed(:damaged)
   expect rig.picture_frames() == [3, 4]
 }
 
@@ -68,13 +69,13 @@ test "a damaged image above the current frame is ignored even if its number is t
   for _ in 1..=2 { _ = rig.chip.run_to_gap() }
   expect rig.driver.on_image(2, is_intact: false) is none
   rig.serve(2)
-  expect rig.outcomes == []
+  expect rig.record.outcomes == []
   _ = rig.driver.on_image(3)
   expect rig.driver.next_report()?.outcome == :failed(:lost)
 }
 
 test "an intact image is believed, however far ahead of the gaps it is" {
-  var rig = Rig { lost: Set.of(List.filled_by(12, frame => frame)) }
+  var rig = Rig { link: Link { lost: Set.of(List.filled_by(12, frame => frame)) } }
   expect rig.driver.on_image(10) == reset_label(10)
   rig.submit([shot(500, 16)])
   for _ in 0..=10 { _ = rig.chip.run_to_gap() }
@@ -102,7 +103,8 @@ test "a damaged image with the largest number doesn't stop the camera" {
 // Returns the burst's run with images three frames late, when frame 2's arrives as `number`. The
 // current frame is then 6, so the driver can't tell that a number up to that is wrong.
 fn run_with_believable(number: Frame, retries: Size) -> Rig {
-  var rig = Rig { image_lag: 3, damaged: Set.of([2]), wrong_numbers: Map.of_pairs([(2, number)]) }
+  link = Link { lag: 3, damaged: Set.of([2]), wrong_numbers: Map.of_pairs([(2, number)]) }
+  var rig = Rig { link }
   rig.submit(burst, retries)
   rig.finish()
   rig
@@ -110,15 +112,15 @@ fn run_with_believable(number: Frame, retries: Size) -> Rig {
 
 test "a wrong number that's too low gets that frame's label, and only its own request is lost" {
   rig = run_with_believable(0, retries: 0)
-  expect rig.labels.map(label => label.frame) == [0, 1, 0, 3, 4]
-  expect rig.outcomes[0] == :failed(:lost)
+  expect rig.record.labels.map(label => label.frame) == [0, 1, 0, 3, 4]
+  expect rig.record.outcomes[0] == :failed(:lost)
   expect rig.picture_frames() == [3, 4]
 }
 
 test "a wrong number that's too high, but believable, spoils every booking up to it" {
-  expect run_with_believable(4, retries: 0).outcomes
+  expect run_with_believable(4, retries: 0).record.outcomes
     == [:failed(:lost), :failed(:lost), :failed(:damaged)]
-  expect run_with_believable(6, retries: 0).outcomes == List.filled(3, Outcome.failed(:lost))
+  expect run_with_believable(6, retries: 0).record.outcomes == List.filled(3, Outcome.failed(:lost))
 }
 
 test "one retry each is enough for any believable number" {
@@ -138,11 +140,11 @@ test "an intact image whose number is far ahead loses the bookings, and stops th
   var rig = Rig {}
   rig.submit([shot(500, 32)], retries: 0)
   rig.run_through(1)
-  writes = rig.writes
+  writes = rig.record.writes
   _ = rig.driver.on_image(1_000_000)
   rig.submit([shot(2000, 64)])
   rig.set_preview(shot(8000, 16))
   rig.run_through(1001)
-  expect rig.writes == writes and rig.outcomes == [:failed(:lost)]
-  expect rig.labels == rig.truth
+  expect rig.record.writes == writes and rig.record.outcomes == [:failed(:lost)]
+  expect rig.record.labels == rig.record.truth
 }

@@ -3,6 +3,7 @@
 import framesync { Outcome }
 import ../sensor { Bus, Write }
 import ../simulator { Delivery }
+import ./link { Link }
 import ./rig { Rig, shot }
 
 // Without faults, this gets frames 2, 3 and 4. Its writes are the first exposure, then the first
@@ -19,13 +20,13 @@ fn run(deliveries: [Delivery], retries: Size = 2) -> Rig {
 
 test "a late exposure costs one frame" {
   rig = run([:late(1)])
-  expect rig.truth[2].exposure == 1000
+  expect rig.record.truth[2].exposure == 1000
   expect rig.picture_frames() == [3, 4, 5]
 }
 
 test "a late gain costs one frame, and the spoiled frame's label has the old gain" {
   rig = run([:on_time, :late(1)])
-  expect rig.truth[2].exposure == 100 and rig.truth[2].gain == 16
+  expect rig.record.truth[2].exposure == 100 and rig.record.truth[2].gain == 16
   expect rig.picture_frames() == [3, 4, 5]
 }
 
@@ -39,7 +40,7 @@ test "a refused write costs nothing if the gap has room to send it again" {
 
 test "a request without retries fails, and the burst goes on" {
   rig = run([:late(1)], retries: 0)
-  expect rig.outcomes[0] == :failed(:missed_write)
+  expect rig.record.outcomes[0] == :failed(:missed_write)
   expect rig.picture_frames() == [3, 4]
 }
 
@@ -50,7 +51,7 @@ test "a request is retried as many times as it allows, and no more" {
   rig.chip.deliver_next(List.filled(3 * failed_attempts, Delivery.refused))
   rig.submit([shot(100, 16)], retries)
   rig.finish()
-  expect (rig.outcomes[0] is :captured(_)) == (failed_attempts == retries)
+  expect (rig.record.outcomes[0] is :captured(_)) == (failed_attempts == retries)
 }
 
 test "on a dead bus every request fails, whichever register it needs" {
@@ -58,7 +59,7 @@ test "on a dead bus every request fails, whichever register it needs" {
   rig.chip.deliver_next(List.filled(1000, Delivery.refused))
   rig.submit([shot(9000, 16), shot(1000, 32), shot(1000, 16, 1023)])
   rig.finish()
-  expect rig.outcomes == List.filled(3, Outcome.failed(:missed_write))
+  expect rig.record.outcomes == List.filled(3, Outcome.failed(:missed_write))
 }
 
 test "a late focus holds the picture back until the lens has settled" {
@@ -66,7 +67,7 @@ test "a late focus holds the picture back until the lens has settled" {
   rig.chip.deliver_next([:late(1)])
   rig.submit([shot(1000, 16, 600)])
   rig.finish()
-  expect rig.truth[4].lens == :moving(512, 600)
+  expect rig.record.truth[4].lens == :moving(512, 600)
   expect rig.picture_frames() == [5]
 }
 
@@ -75,7 +76,7 @@ test "a long exposure stays inside its frame when its two writes land in differe
   rig.chip.deliver_next([:on_time, :late(1), :on_time, :late(1)])
   rig.submit([shot(9000, 16), shot(100, 16)])
   rig.finish()
-  expect rig.truth[2..].map(image => (image.exposure, image.frame_length))
+  expect rig.record.truth[2..].map(image => (image.exposure, image.frame_length))
     == [(1000, 9008), (9000, 9008), (100, 9008)]
   expect rig.picture_frames() == [3, 4]
 }
@@ -131,7 +132,7 @@ test "a request that needs more room than a gap has left waits, and keeps its re
   rig.chip.deliver_next([:late(1)])
   rig.submit([shot(1000, 32), shot(9000, 16, 100)], retries: 0)
   rig.finish()
-  expect rig.outcomes[0] == :failed(:missed_write)
+  expect rig.record.outcomes[0] == :failed(:missed_write)
   expect rig.picture_frames() == [4]
 }
 
@@ -141,7 +142,7 @@ test "on a bus that dies, a request doesn't wait forever for a whole gap" {
   rig.chip.deliver_next([:on_time, :on_time, :late(1)] + List.filled(1000, Delivery.refused))
   rig.submit([shot(9000, 32), shot(20_000, 16, 100)], retries: 0)
   rig.finish()
-  expect rig.outcomes == List.filled(2, Outcome.failed(:missed_write))
+  expect rig.record.outcomes == List.filled(2, Outcome.failed(:missed_write))
 }
 
 type DeadBus {}
@@ -153,7 +154,7 @@ DeadBus is Bus {
 // The first request needs no write, and waits in vain for its images. Each of the others fails as
 // soon as it's tried.
 test "at most 35 requests are tried behind one that's stuck, and the rest wait unharmed" {
-  var rig = Rig { lost: Set.of(List.filled_by(400, frame => frame)) }
+  var rig = Rig { link: Link { lost: Set.of(List.filled_by(400, frame => frame)) } }
   rig.submit([shot(1000, 16)], retries: 1000)
   rig.submit(List.filled(100, shot(1000, 32)), retries: 0)
   for _ in 0..300 {
@@ -162,6 +163,6 @@ test "at most 35 requests are tried behind one that's stuck, and the rest wait u
   }
 
   rig.finish()
-  expect rig.outcomes[1..36] == List.filled(35, Outcome.failed(:missed_write))
+  expect rig.record.outcomes[1..36] == List.filled(35, Outcome.failed(:missed_write))
   expect rig.picture_frames().size == 1 + 65
 }

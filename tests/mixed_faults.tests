@@ -5,6 +5,7 @@ import random
 import ../sensor { Frame, Settings }
 import ../simulator { Delivery }
 import ./buses { stuck_lens }
+import ./link { Link }
 import ./rig { Rig, shot }
 
 // With few values, a request often finds some of its settings already in place.
@@ -48,7 +49,7 @@ fn Rig.perform(edit self, step: Step, retries: Size) {
     :set_preview(exposure, gain, focus) =>
       @set_preview(shot(exposures[exposure], gains[gain], focuses[focus]))
     :stop_preview => @stop_preview()
-    :cancel(age) => _ = @cancel(max(@requests.size - age, 0))
+    :cancel(age) => _ = @cancel(max(@record.requests.size - age, 0))
     :run(more) => for _ in 0..=more { @step() }
     :run_with_images_first => @step_in(:images_first)
     :trouble(:bad_write(delivery)) => @chip.deliver_next([delivery])
@@ -64,17 +65,17 @@ fn Rig.perform(edit self, step: Step, retries: Size) {
       @serve(frame)
       @serve(next)
     }
-    :trouble(:damage_image) => @damaged.add(@images_handled)
+    :trouble(:damage_image) => @link.damaged.add(@link.next_frame)
     :trouble(:flip_bit_in_number(bit)) => {
-      @damaged.add(@images_handled)
-      @wrong_numbers[@images_handled] = @images_handled ^ (1 << bit)
+      @link.damaged.add(@link.next_frame)
+      @link.wrong_numbers[@link.next_frame] = @link.next_frame ^ (1 << bit)
     }
-    :trouble(:lose_image) => @lost.add(@images_handled)
+    :trouble(:lose_image) => @link.lost.add(@link.next_frame)
   }
 }
 
-fn play(steps: [Step], image_lag: Size, retries: Size) -> Rig {
-  var rig = Rig { image_lag }
+fn play(steps: [Step], lag: Size, retries: Size) -> Rig {
+  var rig = Rig { link: Link { lag } }
   for step in steps { rig.perform(step, retries) }
   rig.finish()
   rig
@@ -86,12 +87,12 @@ test "every request is reported, whatever goes wrong" (
   retries: Choice,
 ) {
   rig = play(steps, lag % 20, retries)
-  expect rig.outcomes.size == rig.requests.size
+  expect rig.record.outcomes.size == rig.record.requests.size
 }
 
 test "one fault costs a request at most one retry" (steps: List<Step>, lag: Lag) {
   rig = play(steps, lag, retries: steps.count(step => step is :trouble(_)))
-  expect rig.picture_frames().size == rig.requests.size - rig.canceled.size
+  expect rig.picture_frames().size == rig.record.requests.size - rig.record.canceled.size
 }
 
 // After each step, one of two rigs gets an extra image, some way above the current frame.
@@ -100,17 +101,17 @@ test "a damaged image that's ignored changes no write, label or report" (
   lag: Lag,
   retries: Choice,
 ) {
-  var rig = Rig { image_lag: lag }
+  var rig = Rig { link: Link { lag } }
   for (step, distance) in steps {
     rig.perform(step, retries)
-    rig.pass_image(min(rig.current_frame + 1 + distance, Size.largest()), is_intact: false)
+    rig.pass_image(min(rig.record.current_frame + 1 + distance, Size.largest()), is_intact: false)
   }
 
   rig.finish()
   plain = play(steps.map(((step, _)) => step), lag, retries)
-  expect rig.writes == plain.writes
-  expect rig.labels == plain.labels
-  expect rig.outcomes == plain.outcomes
+  expect rig.record.writes == plain.record.writes
+  expect rig.record.labels == plain.record.labels
+  expect rig.record.outcomes == plain.record.outcomes
 }
 
 fn any_trouble(edit rng: random.Rng) -> Trouble {
@@ -140,7 +141,7 @@ test "a long, busy run keeps every rule" (seed: u64, lag: Lag, retries: Choice) 
     steps.push(if rng.below(4) == 0 { :run_with_images_first } else { :run(rng.below(3)) })
   }
 
-  expect play(steps, lag, retries).outcomes.size == 150
+  expect play(steps, lag, retries).record.outcomes.size == 150
 }
 
 // Returns a long run in which the preview keeps changing, and is sometimes left to recover.
@@ -163,15 +164,17 @@ fn preview_steps(seed: u64, has_requests: Bool) -> List<Step> {
 
 test "a long run with a preview keeps every rule" (seed: u64, lag: Lag, retries: Choice) {
   rig = play(preview_steps(seed, has_requests: true), lag, retries)
-  expect rig.outcomes.size == rig.requests.size
+  expect rig.record.outcomes.size == rig.record.requests.size
 }
 
 test "whatever goes wrong, a preview's new gain only shows with its own exposure" (seed: u64) {
   rig = play(preview_steps(seed, has_requests: false), 0, 0)
-  for frame in 1..rig.truth.size {
-    image = rig.truth[frame]
-    if image.gain != rig.truth[frame - 1].gain {
-      expect rig.previews.any(set => set.exposure == image.exposure and set.gain == image.gain)
+  for frame in 1..rig.record.truth.size {
+    image = rig.record.truth[frame]
+    if image.gain != rig.record.truth[frame - 1].gain {
+      expect rig.record.previews.any(
+        set => set.exposure == image.exposure and set.gain == image.gain
+      )
     }
   }
 }
@@ -182,7 +185,7 @@ test "whatever went wrong before, the preview recovers though the lens refuses i
   lag: Lag,
   retries: Choice,
 ) {
-  var rng = random.new(seed), rig = Rig { image_lag: lag }
+  var rng = random.new(seed), rig = Rig { link: Link { lag } }
   for step in preview_steps(seed, has_requests: true)[..200] {
     if rng.below(10) == 0 { rig.lens.refusals = rng.below(30) }
     rig.perform(step, retries)
@@ -210,7 +213,7 @@ fn cancel_steps(seed: u64) -> List<Step> {
 
 test "a long run with cancels keeps every rule" (seed: u64, lag: Lag, retries: Choice) {
   rig = play(cancel_steps(seed), lag, retries)
-  expect rig.outcomes.size == rig.requests.size
+  expect rig.record.outcomes.size == rig.record.requests.size
 }
 
 // After each request, one of two rigs gets up to 49 more, and cancels them in any order.
@@ -220,11 +223,11 @@ test "requests that are canceled before a gap change no write, label or other re
   retries: Choice,
 ) {
   steps = cancel_steps(seed).filter(step => step is not :cancel(_))
-  var rng = random.new(seed), rig = Rig { image_lag: lag }
+  var rng = random.new(seed), rig = Rig { link: Link { lag } }
   for step in steps {
     rig.perform(step, retries)
     if step is not :submit_familiar(_, _, _) { continue }
-    var extras = List.filled_by(rng.below(2) * rng.below(50), at => rig.requests.size + at)
+    var extras = List.filled_by(rng.below(2) * rng.below(50), at => rig.record.requests.size + at)
     rig.submit(List.filled(extras.size, shot(20_000, 99, 700)))
     rng.shuffle(edit extras)
     for request in extras { expect rig.cancel(request) }
@@ -233,7 +236,7 @@ test "requests that are canceled before a gap change no write, label or other re
   rig.finish()
   plain = play(steps, lag, retries)
 
-  expect rig.writes == plain.writes
-  expect rig.labels == plain.labels
-  expect rig.outcomes.filter(outcome => outcome != :canceled) == plain.outcomes
+  expect rig.record.writes == plain.record.writes
+  expect rig.record.labels == plain.record.labels
+  expect rig.record.outcomes.filter(outcome => outcome != :canceled) == plain.record.outcomes
 }

@@ -18,21 +18,21 @@ test "a preview gives every frame its settings, with no more writes and no repor
   expect rig.driver.outstanding() == 0
   rig.run_through(40)
   expect rig.pairs()[..2] == [(1000, 16), (1000, 16)]
-  for image in rig.truth[2..] {
+  for image in rig.record.truth[2..] {
     expect (image.exposure, image.gain, image.frame_length) == (8000, 32, 8008)
   }
 
-  expect rig.writes == [(0, :frame_length(8008)), (0, :exposure(8000)), (1, :gain(32))]
-  expect rig.labels == rig.truth and rig.outcomes == []
+  expect rig.record.writes == [(0, :frame_length(8008)), (0, :exposure(8000)), (1, :gain(32))]
+  expect rig.record.labels == rig.record.truth and rig.record.outcomes == []
 }
 
 test "a preview's focus is sent after its other writes" {
   var rig = Rig {}
   rig.set_preview(shot(8000, 64, 100))
   rig.run_through(5)
-  expect rig.writes
+  expect rig.record.writes
     == [(0, :frame_length(8008)), (0, :exposure(8000)), (0, :focus(100)), (1, :gain(64))]
-  expect rig.truth[1..=2].map(image => image.lens) == [:moving(0, 100), :settled(100)]
+  expect rig.record.truth[1..=2].map(image => image.lens) == [:moving(0, 100), :settled(100)]
   expect rig.pairs()[2] == (8000, 64)
 }
 
@@ -53,7 +53,7 @@ test "a preview that's stopped before any gap writes nothing" {
   rig.set_preview(shot(9000, 64, 100))
   rig.stop_preview()
   rig.run_through(5)
-  expect rig.writes == []
+  expect rig.record.writes == []
 }
 
 test "a stopped preview finishes the frame that's set up, and then frames run at the full rate" {
@@ -61,7 +61,7 @@ test "a stopped preview finishes the frame that's set up, and then frames run at
   rig.stop_preview()
   rig.run_through(20)
   expect rig.pairs()[2] == (8000, 32)
-  for image in rig.truth[3..] {
+  for image in rig.record.truth[3..] {
     expect (image.exposure, image.gain, image.frame_length) == (3325, 32, 3333)
   }
 }
@@ -72,8 +72,8 @@ test "a preview that needs four writes sends its gain and focus, and repeats a f
   rig.run_through(4)
   expect rig.writes_in(1) == [:gain(32), :focus(100)]
   expect rig.pairs()[2..] == [(8000, 32), (8000, 32), (9000, 64)]
-  expect rig.truth[2].lens == :moving(0, 100)
-  expect rig.truth[4].frame_length == 9008
+  expect rig.record.truth[2].lens == :moving(0, 100)
+  expect rig.record.truth[4].frame_length == 9008
 }
 
 test "a repeated frame is a preview frame, which stopping doesn't alter" {
@@ -87,7 +87,7 @@ test "a repeated frame is a preview frame, which stopping doesn't alter" {
 
 test "a burst interrupts the preview, which is back in the frame after it" {
   var rig = dim_until(5)
-  rig.image_lag = each(0, 10)
+  rig.link.lag = each(0, 10)
   rig.submit([shot(500, 16), shot(2000, 64)])
   rig.finish()
   rig.run_through(9)
@@ -97,7 +97,7 @@ test "a burst interrupts the preview, which is back in the frame after it" {
 
 test "a retry interrupts the preview like a new request" {
   var rig = dim_until(5)
-  rig.damaged.add(7)
+  rig.link.damaged.add(7)
   rig.submit([shot(500, 16), shot(2000, 64)])
   rig.run_through(12)
   expect rig.picture_frames() == [10, 11]
@@ -110,9 +110,9 @@ test "a request's lens travels at the full rate, and the preview's goes back aft
   rig.run_through(20)
   expect rig.picture_frames() == [9]
   expect rig.pairs()[6..9] == [(8000, 32), (3325, 32), (3325, 32)]
-  expect rig.truth[7].frame_length == 3333 and rig.truth[8].frame_length == 3333
+  expect rig.record.truth[7].frame_length == 3333 and rig.record.truth[8].frame_length == 3333
   expect rig.pairs()[10..].all(pair => pair == (8000, 32))
-  expect rig.truth[10..14].map(image => image.lens)
+  expect rig.record.truth[10..14].map(image => image.lens)
     == [Lens.moving(600, 344), :moving(344, 88), :moving(88, 0), :settled(0)]
 }
 

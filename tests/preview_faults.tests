@@ -1,6 +1,7 @@
 // The preview when writes are late or refused, gaps are skipped, or its images are spoiled.
 
 import ../simulator { Delivery }
+import ./link { Link }
 import ./rig { Rig, shot }
 
 const refused_gap = [Delivery.refused, :refused, :refused]
@@ -54,7 +55,7 @@ test "a stopped preview's gain isn't sent for an exposure that missed its frame"
   var rig = started([:late(1)])
   rig.stop_preview()
   rig.run_through(5)
-  expect rig.writes == [(0, :exposure(500))]
+  expect rig.record.writes == [(0, :exposure(500))]
 }
 
 test "in a short gap, a preview's focus waits for its exposure" {
@@ -71,10 +72,10 @@ test "a focus that hangs past the next gap holds up the preview's gain" {
   rig.chip.deliver_next([:on_time, :on_time, :late(2)])
   rig.set_preview(shot(8000, 64, 100))
   rig.run_through(40)
-  expect rig.writes[2..] == [(0, :focus(100)), (2, :gain(64))]
+  expect rig.record.writes[2..] == [(0, :focus(100)), (2, :gain(64))]
   expect rig.pairs()[2] == (8000, 16)
   expect rig.pairs()[3..].all(pair => pair == (8000, 64))
-  expect rig.truth[3].lens == :moving(0, 100)
+  expect rig.record.truth[3].lens == :moving(0, 100)
 }
 
 // Gap 1 has room for the new frame length, but not for the new exposure.
@@ -112,7 +113,7 @@ test "a preview write that lands late can spoil a request whose own writes were 
   rig.chip.deliver_next([:on_time, :late(2)])
   rig.finish()
   expect rig.writes_in(1) == [:exposure(500), :gain(64)]
-  expect rig.outcomes == [:failed(:missed_write)]
+  expect rig.record.outcomes == [:failed(:missed_write)]
 }
 
 test "a gap that's left empty for a request doesn't get the preview's gain either" {
@@ -138,7 +139,7 @@ fn with_a_picture(take rig: Rig) -> Rig {
 
 test "a damaged or lost preview image costs nothing" {
   spoiled = Set<Size>.of([2, 3, 4, 5, 6, 8, 9])
-  rig = with_a_picture(each(Rig { damaged: spoiled }, Rig { lost: spoiled }))
+  rig = with_a_picture(Rig { link: each(Link { damaged: spoiled }, Link { lost: spoiled }) })
   expect rig.picture_frames() == [7]
-  expect rig.writes == with_a_picture(Rig {}).writes
+  expect rig.record.writes == with_a_picture(Rig {}).record.writes
 }

@@ -3,6 +3,7 @@
 
 import random
 import ../sensor { Label, Settings }
+import ./link { Link }
 import ./rig { Rig, shot }
 
 data Request { number: Size, settings: Settings }
@@ -94,8 +95,8 @@ fn Model.label(self, frame: Size) -> Label {
 type Age = Int where 0 <= it < 8
 type Step = set_preview(Settings) | stop_preview | submit(Settings) | cancel(Age) | gap
 
-fn compare(steps: [Step], image_lag: Size) {
-  var rig = Rig { image_lag }, model = Model {}
+fn compare(steps: [Step], lag: Size) {
+  var rig = Rig { link: Link { lag } }, model = Model {}
   for step in steps + List.filled(5 * steps.size + 20, Step.gap) {
     match step {
       :set_preview(settings) => {
@@ -107,12 +108,12 @@ fn compare(steps: [Step], image_lag: Size) {
         model.preview = none
       }
       :submit(settings) => {
-        model.waiting.push_back(Request { number: rig.requests.size, settings })
+        model.waiting.push_back(Request { number: rig.record.requests.size, settings })
         rig.submit([settings], retries: 0)
       }
       :cancel(age) => {
-        number = max(rig.requests.size - age, 0)
-        expect rig.cancel(number) == model.cancel(number, rig.images_handled)
+        number = max(rig.record.requests.size - age, 0)
+        expect rig.cancel(number) == model.cancel(number, rig.link.next_frame)
       }
       :gap => {
         rig.step()
@@ -121,8 +122,8 @@ fn compare(steps: [Step], image_lag: Size) {
     }
   }
 
-  for image in rig.truth { expect image == model.label(image.frame) }
-  expect rig.picture_frames().size == rig.requests.size - rig.canceled.size
+  for image in rig.record.truth { expect image == model.label(image.frame) }
+  expect rig.picture_frames().size == rig.record.requests.size - rig.record.canceled.size
   expect rig.picture_frames().map(frame => Int(frame)) == model.pictures.keys()
 }
 

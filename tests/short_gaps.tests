@@ -21,7 +21,7 @@ fn frames_with(room: Room, burst: [Settings]) -> List<Size> {
   rig.step()
   rig.submit(burst, retries: 0)
   rig.finish()
-  expect rig.outcomes[0] == :failed(:missed_write)
+  expect rig.record.outcomes[0] == :failed(:missed_write)
   rig.picture_frames()
 }
 
@@ -65,7 +65,7 @@ test "a short gap can spoil a request that was booked before it" {
   rig.chip.deliver_next([:on_time, :refused, :refused])
   rig.finish()
   expect rig.picture_frames() == [2]
-  expect rig.outcomes[1] == :failed(:missed_write)
+  expect rig.record.outcomes[1] == :failed(:missed_write)
 }
 
 // The README tells an owner to pass a gap only while it's open, and NOTES.md accepts this limit.

@@ -16,20 +16,21 @@ fn stuck_until(gap: Size) -> Rig {
 test "a stuck lens costs the preview only its focus" {
   rig = stuck_until(1000)
   expect rig.pairs()[..2] == [(1000, 16), (1000, 16)]
-  for image in rig.truth[2..] {
+  for image in rig.record.truth[2..] {
     expect (image.exposure, image.gain, image.frame_length) == (8000, 64, 8008)
   }
 
-  expect rig.truth.all(image => image.lens == :settled(0))
-  expect rig.labels == rig.truth
+  expect rig.record.truth.all(image => image.lens == :settled(0))
+  expect rig.record.labels == rig.record.truth
 }
 
 test "a lens that comes free gets the preview's focus" {
   var rig = stuck_until(10)
   rig.lens.refusals = 0
   rig.run_through(40)
-  expect rig.truth[10..13].map(image => image.lens) == [:settled(0), :moving(0, 100), :settled(100)]
-  expect rig.writes.last() == (10, :focus(100))
+  expect rig.record.truth[10..13].map(image => image.lens)
+    == [:settled(0), :moving(0, 100), :settled(100)]
+  expect rig.record.writes.last() == (10, :focus(100))
 }
 
 test "a preview can be replaced while the lens is stuck" {
@@ -64,7 +65,7 @@ test "a stopped preview's focus isn't tried again" {
   rig.run_through(5)
   rig.stop_preview()
   rig.run_through(40)
-  expect rig.writes.all(((gap, _)) => gap < 6)
+  expect rig.record.writes.all(((gap, _)) => gap < 6)
   expect rig.pairs()[2..].all(pair => pair == (2000, 64))
 }
 
@@ -73,8 +74,8 @@ test "a request that needs the stuck lens to move fails, and the next gets its p
   rig.submit([shot(500, 32, 100), shot(2000, 64)], retries: 0)
   rig.finish()
   expect rig.writes_in(0) == [:focus(100), :focus(100), :focus(100)]
-  expect rig.writes[3..] == [(2, :exposure(2000)), (3, :gain(64))]
-  expect rig.outcomes[0] == :failed(:missed_write)
+  expect rig.record.writes[3..] == [(2, :exposure(2000)), (3, :gain(64))]
+  expect rig.record.outcomes[0] == :failed(:missed_write)
   expect rig.picture_frames() == [4]
 }
 
