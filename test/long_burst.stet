@@ -5,6 +5,7 @@ import framesync { Driver }
 import random
 import ../sensor { Bus, Exposure, Focus, Gain, Settings }
 import ../simulator { Delivery, Sensor }
+import ./support { check }
 
 const requests = 1_000_000
 
@@ -14,10 +15,6 @@ fn settings_of(request: Size) -> Settings {
     gain: Gain(16 + request * 31 % 241),
     focus: Focus(request / 50 * 333 % 1024),
   }
-}
-
-fn check(holds: Bool, rule: Str) {
-  if not holds { panic("broken: {rule}") }
 }
 
 fn main() {

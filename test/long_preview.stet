@@ -4,6 +4,7 @@
 import framesync { Driver }
 import ../sensor { Bus, Exposure, Focus, Gain, Settings }
 import ../simulator { Sensor }
+import ./support { check }
 
 const frames = 1_000_000
 const picture = Settings { exposure: 20_000, gain: 16, focus: 0 }
@@ -14,10 +15,6 @@ fn preview_at(gap: Size) -> Settings {
 }
 
 fn has_picture(gap: Size) -> Bool { gap % 100 == 50 }
-
-fn check(holds: Bool, rule: Str) {
-  if not holds { panic("broken: {rule}") }
-}
 
 fn main() {
   var chip = Sensor.new(), driver = Driver.new(), pictures = 0

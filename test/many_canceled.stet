@@ -5,6 +5,7 @@ import framesync { Driver }
 import random
 import ../sensor { Bus, Settings }
 import ../simulator { Sensor }
+import ./support { check }
 
 const requests = 1_000_000
 const kept = Settings { exposure: 500, gain: 32, focus: 0 }
@@ -18,10 +19,6 @@ const time_limit = 30s
 const frames_without_images = 200_000
 
 fn is_kept(request: Size) -> Bool { request % 1000 == 0 }
-
-fn check(holds: Bool, rule: Str) {
-  if not holds { panic("broken: {rule}") }
-}
 
 fn cancel_in(order: [Size], start: MonotonicTime) {
   var chip = Sensor.new(), driver = Driver.new(), reports = 0, last_picture: Size? = none

@@ -4,21 +4,12 @@
 import framesync { Driver }
 import ../sensor { Bus, Settings, Write }
 import ../simulator { Sensor }
+import ./support { DeadBus, check }
 
 const requests = 1_000_000
 
 // The run needs a fraction of a second. If each gap visited every request, it would need minutes.
 const time_limit = 20s
-
-type DeadBus {}
-
-DeadBus is Bus {
-  fn write(self, _write: Write) -> Bus.write { :refused }
-}
-
-fn check(holds: Bool, rule: Str) {
-  if not holds { panic("broken: {rule}") }
-}
 
 fn main() {
   var chip = Sensor.new(), driver = Driver.new(), reports = 0

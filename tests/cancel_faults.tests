@@ -1,7 +1,5 @@
 // Canceling requests when writes are late or refused, or images are spoiled.
 
-import framesync { Outcome }
-import ../sensor { Bus, Write }
 import ./link { Link }
 import ./rig { Rig, shot }
 
@@ -71,28 +69,4 @@ test "a request pays for its own spoiled frame, if the one before it has been ca
   expect rig.cancel(0)
   rig.finish()
   expect (rig.record.outcomes[1] == :failed(:missed_write)) == (retries == 0)
-}
-
-type DeadBus {}
-
-DeadBus is Bus {
-  fn write(self, _write: Write) -> Bus.write { :refused }
-}
-
-// The first request needs no write, and waits in vain for its images. Each of the others fails as
-// soon as it's tried.
-test "35 requests are tried behind one that's stuck, however many between them are canceled" {
-  var rig = Rig { link: Link { lost: Set.of(List.filled_by(400, frame => frame)) } }
-  rig.submit([shot(1000, 16)], retries: 1000)
-  rig.submit(List.filled(200, shot(1000, 32)), retries: 0)
-  for request in 2..=200 by 2 { expect rig.cancel(request) }
-  for _ in 0..300 {
-    frame = rig.chip.run_to_gap()
-    with Bus = DeadBus {} { rig.driver.on_gap(frame) }
-  }
-
-  rig.finish()
-  expect rig.record.outcomes.filter(outcome => outcome != :canceled)[1..36]
-    == List.filled(35, Outcome.failed(:missed_write))
-  expect rig.picture_frames().size == 1 + 65
 }

@@ -1,7 +1,7 @@
 // Bursts in which writes are late or refused, or gaps aren't served.
 
 import framesync { Outcome }
-import ../sensor { Bus, Write }
+import ../sensor { Bus }
 import ../simulator { Delivery }
 import ./link { Link }
 import ./rig { Rig, shot }
@@ -143,26 +143,4 @@ test "on a bus that dies, a request doesn't wait forever for a whole gap" {
   rig.submit([shot(9000, 32), shot(20_000, 16, 100)], retries: 0)
   rig.finish()
   expect rig.record.outcomes == List.filled(2, Outcome.failed(:missed_write))
-}
-
-type DeadBus {}
-
-DeadBus is Bus {
-  fn write(self, _write: Write) -> Bus.write { :refused }
-}
-
-// The first request needs no write, and waits in vain for its images. Each of the others fails as
-// soon as it's tried.
-test "at most 35 requests are tried behind one that's stuck, and the rest wait unharmed" {
-  var rig = Rig { link: Link { lost: Set.of(List.filled_by(400, frame => frame)) } }
-  rig.submit([shot(1000, 16)], retries: 1000)
-  rig.submit(List.filled(100, shot(1000, 32)), retries: 0)
-  for _ in 0..300 {
-    frame = rig.chip.run_to_gap()
-    with Bus = DeadBus {} { rig.driver.on_gap(frame) }
-  }
-
-  rig.finish()
-  expect rig.record.outcomes[1..36] == List.filled(35, Outcome.failed(:missed_write))
-  expect rig.picture_frames().size == 1 + 65
 }

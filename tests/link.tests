@@ -2,6 +2,9 @@
 
 import ../sensor { Frame }
 
+// The lags at which no image is given up.
+pub type Lag = Int where 0 <= it <= 12
+
 pub data Link {
   // In frames.
   lag: Size = 0,

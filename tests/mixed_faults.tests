@@ -5,7 +5,8 @@ import random
 import ../sensor { Frame, Settings }
 import ../simulator { Delivery }
 import ./buses { stuck_lens }
-import ./link { Link }
+import ./link { Lag, Link }
+import ./record { Age }
 import ./rig { Rig, shot }
 
 // With few values, a request often finds some of its settings already in place.
@@ -16,9 +17,6 @@ const focuses: [u16] = [0, 256, 1023]
 
 // A bit of a frame's number.
 type Bit = Int where 0 <= it < 56
-
-// A cancel counts back from the first number that hasn't been given out.
-type Age = Int where 0 <= it < 8
 
 type Trouble =
   | bad_write(Delivery)
@@ -39,8 +37,6 @@ type Step =
   | run_with_images_first
   | trouble(Trouble)
 
-type Lag = Int where 0 <= it <= 12
-
 fn Rig.perform(edit self, step: Step, retries: Size) {
   match step {
     :submit(settings) => @submit([settings], retries)
@@ -49,7 +45,7 @@ fn Rig.perform(edit self, step: Step, retries: Size) {
     :set_preview(exposure, gain, focus) =>
       @set_preview(shot(exposures[exposure], gains[gain], focuses[focus]))
     :stop_preview => @stop_preview()
-    :cancel(age) => _ = @cancel(max(@record.requests.size - age, 0))
+    :cancel(age) => _ = @cancel(@record.number_at(age))
     :run(more) => for _ in 0..=more { @step() }
     :run_with_images_first => @step_in(:images_first)
     :trouble(:bad_write(delivery)) => @chip.deliver_next([delivery])

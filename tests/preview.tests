@@ -1,20 +1,12 @@
 // The preview, alone and between pictures, when every write is punctual.
 
 import ../sensor { Lens }
-import ./rig { Rig, shot }
+import ./rig { Rig, preview_until, shot }
 
 const dim = shot(8000, 32)
 
-// Returns a rig that has run the dim preview up to a gap, which it hasn't served yet.
-fn dim_until(gap: Size) -> Rig {
-  var rig = Rig {}
-  rig.set_preview(dim)
-  for _ in 0..gap { rig.step() }
-  rig
-}
-
 test "a preview gives every frame its settings, with no more writes and no reports" {
-  var rig = dim_until(0)
+  var rig = preview_until(dim, 0)
   expect rig.driver.outstanding() == 0
   rig.run_through(40)
   expect rig.pairs()[..2] == [(1000, 16), (1000, 16)]
@@ -57,7 +49,7 @@ test "a preview that's stopped before any gap writes nothing" {
 }
 
 test "a stopped preview finishes the frame that's set up, and then frames run at the full rate" {
-  var rig = dim_until(1)
+  var rig = preview_until(dim, 1)
   rig.stop_preview()
   rig.run_through(20)
   expect rig.pairs()[2] == (8000, 32)
@@ -67,7 +59,7 @@ test "a stopped preview finishes the frame that's set up, and then frames run at
 }
 
 test "a preview that needs four writes sends its gain and focus, and repeats a frame" {
-  var rig = dim_until(1)
+  var rig = preview_until(dim, 1)
   rig.set_preview(shot(9000, 64, 100))
   rig.run_through(4)
   expect rig.writes_in(1) == [:gain(32), :focus(100)]
@@ -77,7 +69,7 @@ test "a preview that needs four writes sends its gain and focus, and repeats a f
 }
 
 test "a repeated frame is a preview frame, which stopping doesn't alter" {
-  var rig = dim_until(1)
+  var rig = preview_until(dim, 1)
   rig.set_preview(shot(9000, 64, 100))
   rig.step()
   rig.stop_preview()
@@ -86,7 +78,7 @@ test "a repeated frame is a preview frame, which stopping doesn't alter" {
 }
 
 test "a burst interrupts the preview, which is back in the frame after it" {
-  var rig = dim_until(5)
+  var rig = preview_until(dim, 5)
   rig.link.lag = each(0, 10)
   rig.submit([shot(500, 16), shot(2000, 64)])
   rig.finish()
@@ -96,7 +88,7 @@ test "a burst interrupts the preview, which is back in the frame after it" {
 }
 
 test "a retry interrupts the preview like a new request" {
-  var rig = dim_until(5)
+  var rig = preview_until(dim, 5)
   rig.link.damaged.add(7)
   rig.submit([shot(500, 16), shot(2000, 64)])
   rig.run_through(12)
@@ -105,7 +97,7 @@ test "a retry interrupts the preview like a new request" {
 }
 
 test "a request's lens travels at the full rate, and the preview's goes back after the picture" {
-  var rig = dim_until(5)
+  var rig = preview_until(dim, 5)
   rig.submit([shot(500, 16, 600)])
   rig.run_through(20)
   expect rig.picture_frames() == [9]
@@ -117,7 +109,7 @@ test "a request's lens travels at the full rate, and the preview's goes back aft
 }
 
 test "a request whose writes fill the gap takes the room for the preview's gain" {
-  var rig = dim_until(1)
+  var rig = preview_until(dim, 1)
   rig.submit([shot(9000, 64, 100)], retries: 0)
   rig.run_through(4)
   expect rig.writes_in(1) == [:focus(100), :frame_length(9008), :exposure(9000)]
@@ -126,7 +118,7 @@ test "a request whose writes fill the gap takes the room for the preview's gain"
 }
 
 test "the writes that put a request's wait at the full rate go before the preview's gain too" {
-  var rig = dim_until(1)
+  var rig = preview_until(dim, 1)
   rig.submit([shot(500, 64, 600)], retries: 0)
   rig.run_through(6)
   expect rig.writes_in(1) == [:focus(600), :exposure(3325), :frame_length(3333)]
@@ -134,7 +126,7 @@ test "the writes that put a request's wait at the full rate go before the previe
 }
 
 test "a request can take a frame that was set up for the preview" {
-  var rig = dim_until(1)
+  var rig = preview_until(dim, 1)
   rig.submit([shot(8000, 64)], retries: 0)
   rig.run_through(3)
   expect rig.picture_frames() == [2]

@@ -3,7 +3,8 @@
 
 import random
 import ../sensor { Label, Settings }
-import ./link { Link }
+import ./link { Lag, Link }
+import ./record { Age }
 import ./rig { Rig, shot }
 
 data Request { number: Size, settings: Settings }
@@ -91,8 +92,6 @@ fn Model.label(self, frame: Size) -> Label {
   }
 }
 
-// A cancel counts back from the first number that hasn't been given out.
-type Age = Int where 0 <= it < 8
 type Step = set_preview(Settings) | stop_preview | submit(Settings) | cancel(Age) | gap
 
 fn compare(steps: [Step], lag: Size) {
@@ -112,7 +111,7 @@ fn compare(steps: [Step], lag: Size) {
         rig.submit([settings], retries: 0)
       }
       :cancel(age) => {
-        number = max(rig.record.requests.size - age, 0)
+        number = rig.record.number_at(age)
         expect rig.cancel(number) == model.cancel(number, rig.link.next_frame)
       }
       :gap => {
@@ -126,8 +125,6 @@ fn compare(steps: [Step], lag: Size) {
   expect rig.picture_frames().size == rig.record.requests.size - rig.record.canceled.size
   expect rig.picture_frames().map(frame => Int(frame)) == model.pictures.keys()
 }
-
-type Lag = Int where 0 <= it <= 12
 
 test "every frame is as the model says" (steps: List<Step>, lag: Lag) { compare(steps, lag) }
 

@@ -66,3 +66,8 @@ pub fn Record.note_report(edit self, report: Report) {
 }
 
 pub fn Record.outstanding(self) -> Int { @requests.size - @outcomes.size }
+
+// A generated cancel counts back from the first number that hasn't been given out.
+pub type Age = Int where 0 <= it < 8
+
+pub fn Record.number_at(self, age: Age) -> Size { max(@requests.size - age, 0) }

@@ -28,6 +28,14 @@ pub fn shot(exposure: Exposure, gain: Gain, focus: Focus = 0) -> Settings {
   Settings { exposure, gain, focus }
 }
 
+// Returns a rig that has run a preview up to a gap, which it hasn't served yet.
+pub fn preview_until(preview: Settings, gap: Frame, lens: FaultyLens = FaultyLens {}) -> Rig {
+  var rig = Rig { lens }
+  rig.set_preview(preview)
+  for _ in 0..gap { rig.step() }
+  rig
+}
+
 pub fn Rig.submit(edit self, burst: [Settings], retries: Size = 2) {
   for settings in burst {
     expect @driver.submit(settings, retries) == @record.requests.size

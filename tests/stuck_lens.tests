@@ -3,18 +3,12 @@
 import random
 import ../sensor { Settings }
 import ./buses { stuck_lens }
-import ./rig { Rig, shot }
+import ./rig { Rig, preview_until, shot }
 
-// Returns a rig whose lens is stuck, and that has run a preview up to a gap that it hasn't served.
-fn stuck_until(gap: Size) -> Rig {
-  var rig = Rig { lens: stuck_lens }
-  rig.set_preview(shot(8000, 64, 100))
-  for _ in 0..gap { rig.step() }
-  rig
-}
+const close_up = shot(8000, 64, 100)
 
 test "a stuck lens costs the preview only its focus" {
-  rig = stuck_until(1000)
+  rig = preview_until(close_up, 1000, stuck_lens)
   expect rig.pairs()[..2] == [(1000, 16), (1000, 16)]
   for image in rig.record.truth[2..] {
     expect (image.exposure, image.gain, image.frame_length) == (8000, 64, 8008)
@@ -25,7 +19,7 @@ test "a stuck lens costs the preview only its focus" {
 }
 
 test "a lens that comes free gets the preview's focus" {
-  var rig = stuck_until(10)
+  var rig = preview_until(close_up, 10, stuck_lens)
   rig.lens.refusals = 0
   rig.run_through(40)
   expect rig.record.truth[10..13].map(image => image.lens)
@@ -34,7 +28,7 @@ test "a lens that comes free gets the preview's focus" {
 }
 
 test "a preview can be replaced while the lens is stuck" {
-  var rig = stuck_until(5)
+  var rig = preview_until(close_up, 5, stuck_lens)
   rig.set_preview(shot(500, 32, 100))
   rig.run_through(40)
   expect rig.pairs()[2..=6].all(pair => pair == (8000, 64))
@@ -42,7 +36,7 @@ test "a preview can be replaced while the lens is stuck" {
 }
 
 test "a picture can be taken where the lens is stuck, and the preview is back after it" {
-  var rig = stuck_until(6)
+  var rig = preview_until(close_up, 6, stuck_lens)
   rig.submit([shot(500, 32)], retries: 0)
   rig.run_through(9)
   expect rig.picture_frames() == [8]
