@@ -17,7 +17,7 @@ fn settings_of(request: Size) -> Settings {
   }
 }
 
-fn main() {
+fn take_burst(are_images_first: Bool) {
   var chip = Sensor.new(), driver = Driver.new(), rng = random.new(1)
   var reports = 0, pictures = 0, frames = 0
   start = Clock.monotonic()
@@ -27,7 +27,9 @@ fn main() {
     check(frames < 2 * requests, "the burst keeps moving")
     if rng.below(100) == 0 { chip.deliver_next([Delivery.late(1)]) }
     frame = chip.run_to_gap()
-    with Bus = edit chip { driver.on_gap(frame) }
+    if not are_images_first {
+      with Bus = edit chip { driver.on_gap(frame) }
+    }
 
     while chip.next_image() is some(image) {
       frames += 1
@@ -46,9 +48,20 @@ fn main() {
         pictures += 1
       }
     }
+
+    if are_images_first {
+      with Bus = edit chip { driver.on_gap(frame) }
+    }
   }
 
   check(chip.overruns == 0, "writes fit in the gap")
   check(reports == requests and pictures > requests - 100, "nearly every request is captured")
   Console.print("{pictures} pictures in {frames} frames took {Clock.monotonic() - start}")
+}
+
+// README.md tells users to pass images before the gap, but one can also arrive just after it. That
+// changes when a spoiled picture is retaken, so this runs both ways.
+fn main() {
+  take_burst(are_images_first: true)
+  take_burst(are_images_first: false)
 }

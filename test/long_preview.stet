@@ -23,7 +23,6 @@ fn main() {
     driver.set_preview(preview_at(gap))
     if has_picture(gap) { _ = driver.submit(picture, retries: 0) }
     frame = chip.run_to_gap()
-    with Bus = edit chip { driver.on_gap(frame) }
 
     image = chip.next_image() else panic("every frame has an image")
     check(driver.on_image(frame) == image, "labels are exact")
@@ -35,6 +34,8 @@ fn main() {
       )
       check(image.frame_length == max(wanted.exposure + 8, 3333), "no frame is too long")
     }
+
+    with Bus = edit chip { driver.on_gap(frame) }
 
     while driver.next_report() is some(report) {
       check(report.outcome == :captured(image), "a picture is reported with its image")

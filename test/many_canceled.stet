@@ -36,10 +36,10 @@ fn cancel_in(order: [Size], start: MonotonicTime) {
 
   while driver.outstanding() > 0 {
     frame = chip.run_to_gap()
-    with Bus = edit chip { driver.on_gap(frame) }
     image = chip.next_image() else panic("every frame has an image")
     check(image.exposure != unwanted.exposure, "nothing is written for a canceled request")
     if frame >= frames_without_images { _ = driver.on_image(frame) }
+    with Bus = edit chip { driver.on_gap(frame) }
 
     while driver.next_report() is some(report) {
       check(report.request == reports, "reports are in order")

@@ -24,16 +24,16 @@ fn main() {
 
   for _ in 0..requests {
     frame = chip.run_to_gap()
-    with Bus = DeadBus {} { driver.on_gap(frame) }
     _ = chip.next_image()
+    with Bus = DeadBus {} { driver.on_gap(frame) }
     check(Clock.monotonic() - start < time_limit, "a gap's work doesn't grow")
   }
 
   check(driver.next_report() is none, "no report overtakes the first")
   while driver.outstanding() > 0 {
     frame = chip.run_to_gap()
-    with Bus = edit chip { driver.on_gap(frame) }
     while chip.next_image() is some(image) { _ = driver.on_image(image.frame) }
+    with Bus = edit chip { driver.on_gap(frame) }
     while driver.next_report() is some(report) {
       check(report.request == reports, "reports are in order")
       check(reports > 0 or report.outcome is :captured(_), "the first gets its picture")
