@@ -1,4 +1,4 @@
-// Compares the driver with a plain model of the rules for the preview and for canceling, when
+// Compares the driver with a plain model of the rules for requests, canceling and the preview, when
 // nothing goes wrong. The model decides frames and not writes, and shares no code with the driver.
 
 import random
