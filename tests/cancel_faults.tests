@@ -58,7 +58,7 @@ test "an earlier request's retry doesn't revive a canceled one" {
   expect rig.picture_frames() == [8, 9] and rig.record.outcomes[1] == :canceled
 }
 
-// The first one's gain is late, so the second one's exposure isn't sent. NOTES.md settles this.
+// The first one's gain is late, so the second one's exposure isn't sent. README.md warns of this.
 test "a request pays for its own spoiled frame, if the one before it has been canceled" {
   retries = each(0, 1)
   var rig = Rig {}

@@ -133,7 +133,7 @@ test "a request can take a frame that was set up for the preview" {
   expect rig.pairs()[2..] == [(8000, 64), (8000, 32)]
 }
 
-// In the first of these, the lens isn't stopped in passing, as NOTES.md has decided.
+// In the first of these, the lens isn't stopped in passing, as NOTES.md says.
 test "a request that finds the lens traveling gets it from where it is" {
   (focus, frame) = each((256, 3), (0, 3), (512, 3), (513, 4), (1023, 5))
   var rig = Rig {}

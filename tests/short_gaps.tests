@@ -68,7 +68,7 @@ test "a short gap can spoil a request that was booked before it" {
   expect rig.record.outcomes[1] == :failed(:missed_write)
 }
 
-// The README tells an owner to pass a gap only while it's open, and NOTES.md accepts this limit.
+// This is why README.md tells a platform to pass a gap only while it's open.
 test "old gaps with three refusals overfill a gap, which falsifies no label and loses no request" {
   var rig = Rig {}
   rig.submit([shot(9000, 32), shot(100, 64), shot(20_000, 16, 400)])
