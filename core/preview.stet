@@ -38,6 +38,7 @@ pub fn Preview.plan(self, base: Settings, demand: Demand, history: History, now:
 
   held = history.latest()
   wanted = @wanted else base
+  gain = @due_gain(history, now) else base.gain
   match demand {
     :next_and_later => Plan { target: base, order: :gain_exposure_focus }
     :next_frame => Plan {
@@ -46,14 +47,14 @@ pub fn Preview.plan(self, base: Settings, demand: Demand, history: History, now:
     }
     :later_frame => {
       // The preview's gain goes after the request's writes, if they leave room for it.
-      var target = Settings { ..base, gain: @due_gain(history, now) else base.gain }
+      var target = Settings { ..base, gain }
       if not writes.fit_in_a_gap(held, target) { target.gain = base.gain }
       Plan { target, order: :focus_exposure_gain }
     }
     :no_frame => {
       // Putting off the exposure just repeats a frame, where putting off the gain would flash. The
       // focus goes last, so that a lens that refuses it can't use up the others' room.
-      var target = Settings { ..wanted, gain: @due_gain(history, now) else base.gain }
+      var target = Settings { ..wanted, gain }
       if not writes.fit_in_a_gap(held, target) { target.exposure = held.exposure }
       Plan { target, order: :gain_exposure_focus }
     }

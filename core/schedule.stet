@@ -206,11 +206,13 @@ pub fn demand(queue: Queue, now: Frame) -> Demand {
   claim (result.has_next_frame or result.needs_later_frame)
     == not attempts.leaves_free(queue, now + 1)
 
+  has_next_frame = booked_for(queue, now + 1) is not none
   needs_later_frame = queue.has_waiting() or upcoming(queue, now + 1) is not none
-  if booked_for(queue, now + 1) is none {
-    if needs_later_frame { :later_frame } else { :no_frame }
-  } else {
-    if needs_later_frame { :next_and_later } else { :next_frame }
+  match (has_next_frame, needs_later_frame) {
+    (false, false) => :no_frame
+    (true, false) => :next_frame
+    (false, true) => :later_frame
+    (true, true) => :next_and_later
   }
 }
 
